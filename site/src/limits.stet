@@ -1,5 +1,6 @@
 // Turns a job's limits in miles, engine hours and months into days. Every conversion takes the
 // worst case, so the answer holds whichever date and weekday the job was last done on.
+import json { Json }
 
 // No bus is planned for longer than twenty years, so a limit that's further off counts as this.
 pub const max_days = 7300
@@ -13,11 +14,14 @@ pub type DaysAWeek = Int where 1 <= it <= 7
 
 // How much the bus does on each day that it runs.
 pub data Usage { miles_a_day: MilesADay, hours_a_day: HoursADay, days_a_week: DaysAWeek }
+pub Usage is Json
 
 pub type Limit = Int where 1 <= it <= 9_999_999
 
 pub data Limits { miles: Limit? = none, hours: Limit? = none, months: Limit? = none }
   where miles is not none or hours is not none or months is not none
+
+pub Limits is Json
 
 pub table Meter | unit: Str {
   miles         | "mi"
