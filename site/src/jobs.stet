@@ -3,7 +3,8 @@ import json { Json }
 import ./limits { Limits }
 
 pub type Money = Decimal(2)
-pub type Price = Money where 0 <= it <= 9_999_999
+pub const max_price: Money = 9_999_999
+pub type Price = Money where 0 <= it <= max_price
 
 // `included_in` is the id of a larger job, which does this one too and whose price covers it.
 pub data Job { key id: Size, name: Text, limits: Limits, price: Price, included_in: Size? = none }
