@@ -1,0 +1,57 @@
+// What one visit to the garage costs.
+import ./jobs { Job, Money, Price }
+import ./ladder { Ladder, Placed }
+
+// One job on a bill. It `is_included` if a larger job on the same bill pays for it.
+pub data Line { item: Placed, is_included: Bool }
+
+pub fn Line.charge(self) -> Price {
+  if @is_included { 0 } else { @item.job.price }
+}
+
+pub data Bill { lines: List<Line>, off_road: Price, total: Money }
+
+// The bill for the visit on `day`.
+pub fn bill_for(ladder: Ladder, day: Size) -> Bill {
+  // It lists each job that's due, once.
+  claim result.lines.map(line => line.item)
+    == ladder.placed.filter(item => day % item.interval == 0)
+
+  // A job is free if a job that includes it is on the bill, and otherwise costs its price.
+  claim every small in result.lines {
+    is_covered = any large in result.lines { small.item.job.included_in == some(large.item.job.id) }
+    small.charge() == if is_covered { 0 } else { small.item.job.price }
+  }
+
+  // Nothing goes unpaid, since a job is only ever covered by a dearer one.
+  claim every small in result.lines {
+    not small.is_included
+      or any large in result.lines { large.item.job.price > small.item.job.price }
+  }
+
+  // Taking the bus off the road is paid for once, however many services meet on this day.
+  claim result.total == ladder.workload.bus.visit_cost + result.lines.sum(line => line.charge())
+
+  due = ladder.placed.filter(item => item.is_done_on(day))
+  lines = due.map(small => Line {
+    item: small,
+    is_included: due.any(large => large.job.includes(small.job)),
+  })
+
+  off_road = ladder.workload.bus.visit_cost
+  Bill { lines, off_road, total: off_road + lines.sum(line => line.charge()) }
+}
+
+// A large service never charges for a smaller one too, however many jobs lie between them. Each job
+// in `nested` is included in the one before it.
+pub proof fn never_charges_for_both(ladder: Ladder, day: Size, nested: [Placed]) {
+  require nested.size >= 2 and every item in nested { ladder.placed.has(item) }
+  require every i in 1..nested.size { nested[i - 1].job.includes(nested[i].job) }
+  require nested[0].is_done_on(day)
+
+  spec small = nested[nested.size - 1]
+  claim small.is_done_on(day)
+  claim every line in bill_for(ladder, day).lines { line.item != small or line.charge() == 0 }
+
+  if nested.size > 2 { never_charges_for_both(ladder, day, nested[1..]) }
+}
