@@ -24,3 +24,26 @@ body { background: var(--paper); }
 .rung-3, .rung-9 { --hue: 85; }
 .rung-4, .rung-10 { --hue: 140; }
 .rung-5, .rung-11 { --hue: 0; }
+
+.panel {
+  display: grid;
+  grid-template-columns: minmax(0, 1fr);
+  gap: 0.9rem;
+  padding: clamp(0.9rem, 2vw, 1.25rem);
+  border: 1px solid var(--border);
+  border-radius: var(--panel-radius);
+  background: var(--card);
+}
+
+.panel h2 { margin: 0; font-size: 1.1rem; font-weight: 700; }
+.panel p { margin: 0; }
+.panel > header { display: flex; flex-wrap: wrap; align-items: center; justify-content: space-between; gap: 0.6rem 1.5rem; }
+.panel hgroup { flex: 1 1 20rem; }
+.panel hgroup p, .aside { color: var(--muted-foreground); font-size: 0.85rem; }
+.no-ladder { justify-items: center; padding-block: 4rem; text-align: center; }
+.no-ladder p { max-width: 32rem; }
+
+.fields { display: grid; grid-template-columns: repeat(2, minmax(0, 1fr)); align-items: start; gap: 0.7rem; }
+.fields .whole { grid-column: 1 / -1; }
+.fields input { min-width: 0; width: 100%; }
+.toolbar { --gap: 0.25rem; }

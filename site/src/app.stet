@@ -1,6 +1,9 @@
 import widgets/tooltips
 import ./garage
+import ./views/bus_form { BusForm }
+import ./views/obstacle { NoLadder }
 import ./views/summary { Summary }
+import ./views/toolbar { Toolbar }
 
 view Page() {
   <div class="page">
@@ -10,10 +13,17 @@ view Page() {
         <h1>"Fewer Visits to the Garage"</h1>
         <p>"Merge miles, engine hours and months into one service ladder."</p>
       </hgroup>
+      <Toolbar/>
     </header>
     <main>
       <div class="answer">
-        if garage.outcome is :planned(plan) { <Summary plan={plan}/> }
+        match garage.outcome {
+          :planned(plan) => <Summary plan={plan}/>
+          :blocked(obstacle) => <NoLadder obstacle={obstacle}/>
+        }
+      </div>
+      <div class="inputs">
+        <BusForm/>
       </div>
     </main>
     <tooltips.Tooltips/>

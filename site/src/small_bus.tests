@@ -49,3 +49,8 @@ pub fn open_with(sheet: Sheet) -> BrowserTab {
 
 // The base interval, the cost a year, the life thrown away and the saving.
 pub fn figures(tab: BrowserTab) -> List<Text> { tab.texts(css(".figure")) }
+
+pub fn enter(tab: BrowserTab, field: Str, text: Str) {
+  tab.type(field, text)
+  tab.press("enter")
+}

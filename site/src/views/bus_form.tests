@@ -1,0 +1,65 @@
+import test_tabs { css, open_tab, role }
+import ../jobs { Job }
+import ../limits { Limits }
+import ../small_bus { enter, figures, open_with, sheet_of, small_sheet }
+
+with test_tabs
+
+test "each of the bus's figures changes the plan, and is kept" {
+  tab = open_with(sheet_of([
+    Job { id: 1, name: "Oil", limits: Limits { miles: 7300, hours: 1000 }, price: 200 },
+  ]))
+  expect figures(tab) == ["73 days", "$1,500", "$0", "$0"]
+  enter(tab, "Off-road cost a visit", "$1,000.40")
+  expect figures(tab) == ["73 days", "$6,002", "$0", "$0"]
+  enter(tab, "Miles a day", "50")
+  expect figures(tab)[0] == "100 days"
+  enter(tab, "Engine hours a day", "12.5")
+  expect figures(tab)[0] == "80 days"
+  enter(tab, "Days it runs a week", "5")
+  enter(tab, "Bus name", " Old Yellow ")
+
+  tab.reload()
+  expect figures(tab)[0] == "112 days"
+  expect tab.value("Bus name") == "Old Yellow" and tab.value("Off-road cost a visit") == "1,000.40"
+}
+
+test "a figure that can't be right is explained, and leaves the plan alone" {
+  tab = open_with(small_sheet())
+  typed = each("25", "0", "", "7,5")
+  enter(tab, "Engine hours a day", typed)
+  expect tab.has_text(css("small"), "The plan still uses 10.")
+  expect tab.value("Engine hours a day") == typed
+  expect figures(tab)[0] == "75 days" and tab.is_disabled("Undo")
+
+  enter(tab, "Engine hours a day", "10.0")
+  expect tab.count(css("small.danger")) == 0 and tab.value("Engine hours a day") == "10"
+}
+
+test "a job that one day's use overruns stops the plan" {
+  tab = open_with(sheet_of([Job { id: 1, name: "Wash", limits: Limits { miles: 150 }, price: 5 }]))
+  expect figures(tab)[0] == "1 day"
+  enter(tab, "Miles a day", "151")
+  expect tab.has_text(css(".no-ladder"), "Wash is due every 150 mi, and the bus goes past that")
+  expect figures(tab) == []
+}
+
+test "Undo and Redo step through the changes, and clear a refused figure" {
+  tab = open_with(small_sheet())
+  enter(tab, "Miles a day", "200")
+  enter(tab, "Miles a day", "lots")
+  tab.click("Undo")
+  expect tab.value("Miles a day") == "100" and figures(tab)[0] == "75 days"
+  expect tab.is_disabled("Undo")
+  tab.click("Redo")
+  expect tab.value("Miles a day") == "200" and tab.is_disabled("Redo")
+}
+
+test "two tabs keep each other's changes, and Undo can't erase them" {
+  first = open_with(small_sheet())
+  second = open_tab("/")
+  enter(first, "Miles a day", "120")
+  enter(second, "Engine hours a day", "8")
+  expect first.value("Engine hours a day") == "8" and second.value("Miles a day") == "120"
+  expect first.is_disabled("Undo")
+}
