@@ -1,6 +1,8 @@
+import widgets/toasts
 import widgets/tooltips
 import ./garage
 import ./views/bus_form { BusForm }
+import ./views/job_list { JobList }
 import ./views/obstacle { NoLadder }
 import ./views/summary { Summary }
 import ./views/toolbar { Toolbar }
@@ -24,8 +26,10 @@ view Page() {
       </div>
       <div class="inputs">
         <BusForm/>
+        <JobList/>
       </div>
     </main>
+    <toasts.ToastList/>
     <tooltips.Tooltips/>
   </div>
 }

@@ -1,6 +1,8 @@
 // The page's state, which is one sheet that's saved in the browser.
 import storage
 import extra/undo
+import widgets/toasts
+import ./draft { Draft }
 import ./entry { BusField }
 import ./examples { Example }
 import ./plan { plan_for }
@@ -8,34 +10,60 @@ import ./sheet { Sheet }
 
 var history = undo.History<Sheet>.new(max_steps: 100)
 
-// An Undo from before another tab's change would erase that tab's work.
-live store = storage.slot("garage-sheet", Example.city.sheet(), on.outside_change: @history.clear())
+live store = storage.slot("garage-sheet", Example.city.sheet(), on.outside_change: forget_history())
 
 pub live sheet = @store.value
 pub live outcome = plan_for(@sheet)
 pub live can_undo = @history.can_undo()
 pub live can_redo = @history.can_redo()
 
+// An Undo from before another tab's change would erase that tab's work.
+fn forget_history() {
+  offer_undo.stop()
+  @history.clear()
+}
+
+// The offer is withdrawn at the next change, since it would then undo that one.
+action offer_undo(news: Text) {
+  restart if running
+
+  if await toasts.show_with_button(news, "Put it back") { undo() }
+}
+
+fn save(next: Sheet) {
+  @store.set(next)
+  offer_undo.stop()
+}
+
 // Saves a change as one step that can be undone. If it fails, nothing changes.
 fn change<E>(make_change: fn(edit Sheet) fails E) fails E {
   @store.read_again()
   var next = copy @sheet
   @history.change(edit next, make_change)
-  @store.set(next)
+  save(next)
 }
 
 pub fn undo() {
   var next = copy @sheet
-  if @history.undo(edit next) { @store.set(next) }
+  if @history.undo(edit next) { save(next) }
 }
 
 pub fn redo() {
   var next = copy @sheet
-  if @history.redo(edit next) { @store.set(next) }
+  if @history.redo(edit next) { save(next) }
 }
 
 pub fn rename_bus(name: Str) { change(it => it.bus.name = name.trim()) }
 
 pub fn enter(field: BusField, typed: Str) {
   change(it => if field.entered(it.bus, typed) is some(bus) { it.bus = bus })
+}
+
+pub fn save_job(draft: Draft) { change(it => draft.save_to(edit it.jobs)) }
+
+pub fn remove_job(id: Size) {
+  job = @sheet.jobs.get(id) else return
+  news = "Removed {job.name}."
+  change(it => it.jobs.remove(id))
+  offer_undo(news)
 }

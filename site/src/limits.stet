@@ -23,10 +23,10 @@ pub data Limits { miles: Limit? = none, hours: Limit? = none, months: Limit? = n
 
 pub Limits is Json
 
-pub table Meter | unit: Str {
-  miles         | "mi"
-  hours         | "h"
-  months        | "mo"
+pub table Meter | label: Str     | unit: Str {
+  miles         | "Miles"        | "mi"
+  hours         | "Engine hours" | "h"
+  months        | "Months"       | "mo"
 }
 
 pub fn Limits.on(self, meter: Meter) -> Limit? {
@@ -92,4 +92,9 @@ pub fn Limits.days_allowed(self, usage: Usage) -> Days {
   by_hours = @days_on(:hours, usage) else max_days
   by_months = @days_on(:months, usage) else max_days
   min(min(by_miles, by_hours), min(by_months, max_days))
+}
+
+// The meter whose limit comes first, or none if they're all over twenty years away.
+pub fn Limits.first_meter(self, usage: Usage) -> Meter? {
+  Meter.all.first_where(meter => @days_on(meter, usage) == some(@days_allowed(usage)))
 }

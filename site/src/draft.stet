@@ -1,0 +1,84 @@
+// A job as it stands in its form, and what's wrong with it.
+import unicode
+import ./entry { price_advice, read_price, read_whole, write_price }
+import ./jobs { Job, Jobs, Refusal, max_jobs }
+import ./limits { Limit, Limits, Meter }
+import ./words
+
+// `id` is none for a new job. `limits` has what was typed for each meter, in the meters' order.
+pub data Draft {
+  id: Size? = none,
+  name: Text = "",
+  limits: List<Text> = ["", "", ""],
+  price: Text = "",
+  included_in: Size? = none,
+}
+
+pub fn Draft.of(job: Job) -> Draft {
+  Draft {
+    id: job.id,
+    name: job.name,
+    limits: Meter.all.map(meter => job.limits.on(meter).map(n => n.with_commas()) else ""),
+    price: write_price(job.price),
+    included_in: job.included_in,
+  }
+}
+
+pub fn Draft.limit(self, meter: Meter) -> Limit? { Limit.of(try read_whole(@limits[Int(meter)])) }
+
+// The limits that can be read so far.
+pub fn Draft.readable_limits(self) -> Limits? {
+  (miles, hours, months) = (@limit(:miles), @limit(:hours), @limit(:months))
+  if miles is none and hours is none and months is none { return none }
+  Limits { miles, hours, months }
+}
+
+pub type Field = name | limit(Meter) | price | included_in
+pub data Mistake { field: Field, advice: Text }
+
+// Adds the job to the list, or replaces the one that it was made from.
+pub fn Draft.save_to(self, edit jobs: Jobs) {
+  jobs.put(@to_job(jobs)) catch Refusal(refusal) { fail explain(refusal) }
+}
+
+fn Draft.to_job(self, jobs: Jobs) -> Job {
+  id = @id else jobs.unused_id()
+  name = unicode.trim(@name)
+  if name.is_empty() {
+    fail Mistake { field: :name, advice: "Give the job a name." }
+  }
+
+  if jobs.all.any(job => job.id != id and unicode.name_key(job.name) == unicode.name_key(name)) {
+    fail Mistake { field: :name, advice: "Another job has this name." }
+  }
+
+  // A limit that can't be read is never just dropped, since the job could then run past it.
+  for meter in Meter.all {
+    if @limit(meter) is none and not @limits[Int(meter)].is_blank() {
+      fail Mistake {
+        field: :limit(meter),
+        advice: "A limit is a whole number, from 1 to 9,999,999.",
+      }
+    }
+  }
+
+  limits = @readable_limits()
+    else fail Mistake { field: :limit(:miles), advice: "Enter at least one limit." }
+  price = read_price(@price) else fail Mistake { field: :price, advice: price_advice }
+  if @included_in is some(large) and jobs.get(large) is none {
+    fail Mistake { field: :included_in, advice: "That job has been removed. Choose again." }
+  }
+
+  Job { id, name, limits, price, included_in: @included_in }
+}
+
+fn explain(refusal: Refusal) -> Mistake {
+  match refusal {
+    :too_many => Mistake { field: :name, advice: "A bus can have at most {max_jobs} jobs." }
+    :not_larger(large, small) => Mistake {
+      field: :price,
+      advice: "{large.name} ({words.price(large.price)}) has to cost more than "
+        + "{small.name} ({words.price(small.price)}), which it includes.",
+    }
+  }
+}

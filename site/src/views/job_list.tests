@@ -1,0 +1,94 @@
+import test_tabs { css, open_tab, role }
+import ../small_bus { enter, figures, open_with, sheet_of, small_sheet }
+
+with test_tabs
+
+test "the list shows each job as it was entered" {
+  tab = open_with(small_sheet())
+  expect tab.texts(css(".job .name")) == ["Major", "Oil", "Brakes"]
+  expect tab.texts(css(".job .price")) == ["$1,000", "$200", "$300"]
+  expect tab.texts(css(".job small"))
+    == ["10 mo", "9,000 mi or 800 h · in Major", "15,000 mi or 12 mo"]
+}
+
+test "a first job is converted to days as it's typed, and then planned" {
+  tab = open_with(sheet_of([]))
+  expect tab.is_visible("No jobs yet")
+  tab.click("Add a job")
+  tab.type("Job name", "Oil")
+  tab.type("Miles", "9,000")
+  tab.type("Months", "3")
+  expect tab.texts(css(".in-days")) == ["90 days", "", "89 days, first"]
+  tab.type("Engine hours", "735")
+  expect tab.texts(css(".in-days")) == ["90 days", "73 days, first", "89 days"]
+  enter(tab, "Price", "200")
+  expect tab.count(role(:dialog)) == 0
+  expect figures(tab) == ["73 days", "$1,500", "$0", "$0"]
+}
+
+test "a half-filled form says what's missing, and Cancel leaves no trace" {
+  tab = open_with(small_sheet())
+  tab.click("Add a job")
+  enter(tab, "Job name", "Wipers")
+  expect tab.is_visible("Enter at least one limit.") and tab.is_focused("Miles")
+  tab.type("Miles", "5000")
+  expect not tab.is_visible("Enter at least one limit.")
+  enter(tab, "Months", "1.5")
+  expect tab.is_visible("A limit is a whole number, from 1 to 9,999,999.")
+    and tab.is_focused("Months")
+
+  tab.click("Cancel")
+  expect tab.count(css(".job")) == 3 and tab.is_disabled("Undo")
+  tab.click("Add a job")
+  expect tab.value("Job name") == ""
+}
+
+test "including a job in a larger one stops it being charged twice" {
+  tab = open_with(small_sheet())
+  tab.click("Change Brakes")
+  tab.type("Included in", "Major")
+  tab.click("Save job")
+
+  // One $300 charge goes from every 300 days.
+  expect figures(tab)[1] == "$2,798"
+  tab.click("Change Major")
+  expect tab.is_visible("This price also covers: Oil, Brakes.")
+}
+
+test "a job can't be included in a cheaper one" {
+  tab = open_with(small_sheet())
+  tab.click("Change Major")
+  tab.type("Included in", "Oil")
+  tab.click("Save job")
+  expect tab.is_visible("Oil ($200) has to cost more than Major ($1,000), which it includes.")
+}
+
+test "a removed job can be put back, until something else is changed" {
+  tab = open_with(small_sheet())
+  tab.click("Change Major")
+  tab.click("Remove job")
+  expect tab.texts(css(".job small")) == ["9,000 mi or 800 h", "15,000 mi or 12 mo"]
+  tab.click("Put it back")
+  expect figures(tab)[1] == "$3,163"
+
+  tab.click("Change Oil")
+  tab.click("Remove job")
+  expect tab.is_visible("Removed Oil.")
+  enter(tab, "Miles a day", "90")
+  expect not tab.is_visible("Removed Oil.")
+}
+
+test "two tabs can each add a job at the same time" {
+  first = open_with(small_sheet())
+  second = open_tab("/")
+  for (tab, name) in [(first, "Wipers"), (second, "Belts")] {
+    tab.click("Add a job")
+    tab.type("Job name", name)
+    tab.type("Months", "6")
+    tab.type("Price", "30")
+  }
+
+  first.click("Save job")
+  second.click("Save job")
+  expect first.texts(css(".job .name")) == ["Major", "Oil", "Brakes", "Wipers", "Belts"]
+}
