@@ -14,7 +14,7 @@
   :root { --paper: #0f0f10; --wasted: #ff9270; --off-road: #9aa3b2; }
 }
 
-body { background: var(--paper); }
+html, body { background: var(--paper); }
 
 /* Each service has a color, which it keeps in every drawing. */
 [class*="rung-"] { --rung: oklch(0.76 0.13 var(--hue)); --on-rung: #16181c; }
@@ -47,3 +47,20 @@ body { background: var(--paper); }
 .fields .whole { grid-column: 1 / -1; }
 .fields input { min-width: 0; width: 100%; }
 .toolbar { --gap: 0.25rem; }
+
+.letter {
+  display: inline-grid;
+  flex: none;
+  place-items: center;
+  width: 1.5rem;
+  height: 1.5rem;
+  border-radius: 0.4rem;
+  background: var(--rung);
+  color: var(--on-rung);
+  font-size: 0.85rem;
+  font-weight: 700;
+  print-color-adjust: exact;
+}
+
+.legend { display: flex; flex-wrap: wrap; gap: 0.2rem 1rem; margin: 0; padding: 0; font-size: 0.8rem; list-style: none; }
+.legend li { display: flex; align-items: center; gap: 0.35rem; margin: 0; color: var(--muted-foreground); }

@@ -3,6 +3,7 @@ import widgets/tooltips
 import ./garage
 import ./views/bus_form { BusForm }
 import ./views/job_list { JobList }
+import ./views/ladder_drawing { LadderDrawing }
 import ./views/obstacle { NoLadder }
 import ./views/summary { Summary }
 import ./views/toolbar { Toolbar }
@@ -28,6 +29,11 @@ view Page() {
         <BusForm/>
         <JobList/>
       </div>
+      if garage.outcome is :planned(plan) {
+        <div class="details">
+          <LadderDrawing plan={plan}/>
+        </div>
+      }
     </main>
     <toasts.ToastList/>
     <tooltips.Tooltips/>

@@ -11,6 +11,10 @@ pub fn Line.charge(self) -> Price {
 
 pub data Bill { lines: List<Line>, off_road: Price, total: Money }
 
+pub fn Bill.line_for(self, job: Job) -> Line? {
+  @lines.first_where(line => line.item.job.id == job.id)
+}
+
 // The bill for the visit on `day`.
 pub fn bill_for(ladder: Ladder, day: Size) -> Bill {
   // It lists each job that's due, once.
