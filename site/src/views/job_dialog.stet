@@ -14,6 +14,8 @@ pub view JobDialog(start: Draft, on.close) {
   live inside =
     garage.sheet.jobs.all.filter(job => start.id is not none and job.included_in == start.id)
 
+  fn is_wrong(field: Field) -> Bool { @mistake is some(mistake) and mistake.field == field }
+
   fn save() {
     garage.save_job(@draft) catch found {
       @mistake = found
@@ -40,7 +42,7 @@ pub view JobDialog(start: Draft, on.close) {
           maxlength="60"
           autocomplete="off"
           autofocus
-          aria-invalid={@mistake?.field == some(:name)}
+          aria-invalid={is_wrong(:name)}
           value={edit @draft.name}
         />
       </label>
@@ -55,7 +57,7 @@ pub view JobDialog(start: Draft, on.close) {
                 inputmode="numeric"
                 autocomplete="off"
                 aria-label={meter.label}
-                aria-invalid={@mistake?.field == some(:limit(meter))}
+                aria-invalid={is_wrong(:limit(meter))}
                 value={edit @draft.limits[Int(meter)]}
               />
               <InDays draft={@draft} meter={meter}/>
@@ -72,7 +74,7 @@ pub view JobDialog(start: Draft, on.close) {
             inputmode="decimal"
             autocomplete="off"
             aria-label="Price"
-            aria-invalid={@mistake?.field == some(:price)}
+            aria-invalid={is_wrong(:price)}
             value={edit @draft.price}
           />
         </span>

@@ -29,7 +29,9 @@ test "a first job is converted to days as it's typed, and then planned" {
 test "a half-filled form says what's missing, and Cancel leaves no trace" {
   tab = open_with(small_sheet())
   tab.click("Add a job")
+  expect tab.count(css("[aria-invalid=true]")) == 0
   enter(tab, "Job name", "Wipers")
+  expect tab.name_of(css("[aria-invalid=true]")) == "Miles"
   expect tab.is_visible("Enter at least one limit.") and tab.is_focused("Miles")
   tab.type("Miles", "5000")
   expect not tab.is_visible("Enter at least one limit.")
