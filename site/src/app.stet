@@ -1,6 +1,7 @@
 import widgets/toasts
 import widgets/tooltips
 import ./garage
+import ./views/base_picker { BasePicker }
 import ./views/bus_form { BusForm }
 import ./views/job_list { JobList }
 import ./views/ladder_drawing { LadderDrawing }
@@ -32,6 +33,7 @@ view Page() {
       if garage.outcome is :planned(plan) {
         <div class="details">
           <LadderDrawing plan={plan}/>
+          <BasePicker plan={plan}/>
         </div>
       }
     </main>

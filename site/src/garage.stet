@@ -5,6 +5,7 @@ import widgets/toasts
 import ./draft { Draft }
 import ./entry { BusField }
 import ./examples { Example }
+import ./ladder { Interval }
 import ./plan { plan_for }
 import ./sheet { Sheet }
 
@@ -66,4 +67,11 @@ pub fn remove_job(id: Size) {
   news = "Removed {job.name}."
   change(it => it.jobs.remove(id))
   offer_undo(news)
+}
+
+// With none, the plan follows whichever base is cheapest.
+pub fn choose_base(base: Interval?) { change(it => it.base = base) }
+
+pub fn prefer_weeks(is_preferred: Bool) {
+  change(it => (it.prefers_weeks, it.base) = (is_preferred, none))
 }

@@ -9,7 +9,8 @@ import ./workload { Obstacle, Workload }
 // A base interval that was tried, and a year on its cheapest ladder.
 pub data Trial { key base: Interval, year: Year }
 
-// `bases` has every base interval that could be chosen, shortest first.
+// `bases` has every base interval that could be chosen, shortest first, and `trials` has those
+// that are worth comparing.
 pub data Plan {
   ladder: Ladder,
   services: List<Service>,
@@ -17,6 +18,7 @@ pub data Plan {
   own_clocks: OwnClocks,
   cheapest: Trial,
   bases: List<Interval>,
+  trials: List<Trial>,
 }
 
 pub type Outcome = planned(Plan) | blocked(Obstacle)
@@ -40,6 +42,7 @@ pub fn plan_for(sheet: Sheet) -> Outcome {
     own_clocks: on_own_clocks(workload),
     cheapest: trial(search, cheapest),
     bases: search.bases,
+    trials: search.shortlist(ladder.base()).map(base => trial(search, base)),
     ladder,
   })
 }

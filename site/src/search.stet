@@ -83,3 +83,21 @@ fn Search.cheapest_of(self, bases: [Interval]) -> Interval {
 }
 
 pub fn Search.cheapest_base(self) -> Interval { @cheapest_of(@bases) }
+
+// A chart has room for about this many bases.
+const shortlist_size = 42
+
+// The bases that are worth comparing, shortest first, with `chosen` among them. Very short ones
+// would dwarf the rest, so they're left out unless one is the cheapest. If there are still too
+// many, each run of neighbors gives its cheapest.
+pub fn Search.shortlist(self, chosen: Interval) -> List<Interval> {
+  shortest = min(@cheapest_base(), @bases[@bases.size / 3])
+  serious = @bases.filter(base => base >= shortest)
+  var picked = List<Interval>()
+  for run in serious.chunks(serious.size.ceil_div(shortlist_size)) {
+    picked.push(@cheapest_of(run))
+  }
+
+  if not picked.has(chosen) { picked.push(chosen) }
+  picked.sorted()
+}

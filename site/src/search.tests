@@ -28,6 +28,13 @@ test "limits can be as far apart as a day and twenty years" {
   expect cheapest(workload_of([job(1, 1, 10), job(2, 9_999_999, 9_999_999)])) == [1, 7300]
 }
 
+test "a shortlist is short, and has the cheapest base and the chosen one" {
+  search = Search(workload_of([job(1, 700, 10), job(2, 1001, 5000)]), prefers_weeks: false)
+  shortlist = search.shortlist(chosen: 3)
+  expect search.cheapest_base() == 500
+  expect shortlist.size <= 43 and shortlist.has(500) and shortlist[0] == 3 and shortlist[1] > 230
+}
+
 type Few = Int where 0 <= it <= 4
 type Life = Int where 1 <= it <= 48
 type Dollars = Int where 0 <= it <= 500

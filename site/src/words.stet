@@ -16,9 +16,12 @@ pub fn every_so_often(interval: Int) -> Text {
 }
 
 // A rare visit gets a second decimal, so that it doesn't read as none at all.
+pub fn visit_count(count: F64) -> Text {
+  count.to_fixed(if count < 1.0 { 2 } else { 1 }).without_trailing_zeros()
+}
+
 pub fn visits(count: F64) -> Text {
-  number = count.to_fixed(if count < 1.0 { 2 } else { 1 }).without_trailing_zeros()
-  if number == "1" { "1 visit" } else { "{number} visits" }
+  if visit_count(count) == "1" { "1 visit" } else { "{visit_count(count)} visits" }
 }
 
 // Services are lettered from the smallest. Each is twice as long or more, so there are at most 13.

@@ -5,16 +5,15 @@ import ../words
 
 pub view Summary(plan: Plan) {
   live saving = plan.own_clocks.total - plan.year.total()
-  live with_ladder = words.visits(plan.year.visits)
-  live without_ladder = words.visits(plan.own_clocks.visits)
+  live without_ladder = words.visit_count(plan.own_clocks.visits)
 
   <section class="summary" aria-label="Summary">
     <h2>
-      <strong>"{@with_ladder} a year"</strong>
-      if @with_ladder == @without_ladder {
+      <strong>"{words.visits(plan.year.visits)} a year"</strong>
+      if words.visit_count(plan.year.visits) == @without_ladder {
         ", as without a ladder"
       } else {
-        ", instead of {@without_ladder.cut(' ').0}"
+        ", instead of {@without_ladder}"
       }
     </h2>
     <Roads plan={plan}/>
