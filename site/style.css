@@ -26,6 +26,7 @@ html, body { background: var(--paper); }
 .rung-5, .rung-11 { --hue: 0; }
 
 .panel {
+  --background: var(--card);
   display: grid;
   grid-template-columns: minmax(0, 1fr);
   gap: 0.9rem;

@@ -5,6 +5,7 @@ import ./views/base_picker { BasePicker }
 import ./views/bus_form { BusForm }
 import ./views/job_list { JobList }
 import ./views/ladder_drawing { LadderDrawing }
+import ./views/life_table { LifeTable }
 import ./views/obstacle { NoLadder }
 import ./views/summary { Summary }
 import ./views/toolbar { Toolbar }
@@ -34,6 +35,7 @@ view Page() {
         <div class="details">
           <LadderDrawing plan={plan}/>
           <BasePicker plan={plan}/>
+          <LifeTable ladder={plan.ladder}/>
         </div>
       }
     </main>

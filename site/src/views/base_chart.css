@@ -3,7 +3,7 @@
   display: grid;
   grid-template-columns: auto minmax(0, 1fr);
   gap: 0.5rem;
-  margin-top: 0.8rem;
+  margin-top: 1rem;
   color: var(--muted-foreground);
   font-size: 0.72rem;
   print-color-adjust: exact;
@@ -45,7 +45,8 @@
 .off-road { background: var(--off-road); }
 .used { background: var(--input); }
 
-.flag { z-index: 1; flex: none; margin-bottom: 0.3rem; padding: 0 0.4rem; border-radius: 1rem; background: var(--bus-yellow); color: #16181c; font-weight: 700; pointer-events: none; }
+.cheapest { background: color-mix(in oklab, var(--bus-yellow) 22%, transparent); }
+.flag { position: absolute; top: -1.1rem; padding: 0 0.4rem; border-radius: 1rem; background: var(--bus-yellow); color: #16181c; font-weight: 700; pointer-events: none; }
 
 .base { padding-inline: 0.25rem; border-radius: 0.3rem; }
 .chosen .base { z-index: 1; background: var(--foreground); color: var(--card); font-weight: 700; pointer-events: none; }

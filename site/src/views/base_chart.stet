@@ -44,7 +44,7 @@ pub view BaseChart(plan: Plan, on.choose: Interval) {
     <li><i class="swatch off-road"></i>"Time off the road"</li>
     <li><i class="swatch wasted"></i>"Life thrown away"</li>
     <li class="floor">
-      "Both are on top of {words.dollars(@floor)} a year for the life that's used."
+      "Both are on top of about {words.dollars(@floor)} a year for the life that's used."
     </li>
   </ul>
 }
