@@ -7,6 +7,7 @@ import ./views/job_list { JobList }
 import ./views/ladder_drawing { LadderDrawing }
 import ./views/life_table { LifeTable }
 import ./views/obstacle { NoLadder }
+import ./views/service_cards { ServiceCards }
 import ./views/summary { Summary }
 import ./views/toolbar { Toolbar }
 
@@ -36,6 +37,7 @@ view Page() {
           <LadderDrawing plan={plan}/>
           <BasePicker plan={plan}/>
           <LifeTable ladder={plan.ladder}/>
+          <ServiceCards plan={plan}/>
         </div>
       }
     </main>

@@ -1,0 +1,52 @@
+// A checklist and a bill for each service.
+import ../bill { Line }
+import ../costs { Service }
+import ../plan { Plan }
+import ../words
+
+pub view ServiceCards(plan: Plan) {
+  <section class="panel">
+    <hgroup>
+      <h2>"What each service does"</h2>
+      <p>"When two services fall on one day, only the larger is done and billed."</p>
+    </hgroup>
+    <div class="cards">
+      for service in plan.services {
+        <ServiceCard service={service} visits={plan.ladder.cycle() / plan.ladder.base()}/>
+      }
+    </div>
+  </section>
+}
+
+// `visits` is how many there are in one turn of the ladder.
+view ServiceCard(service: Service, visits: Int) {
+  <article class="service rung-{service.rung}">
+    <header>
+      <h3>"{words.letter(service.rung)} service"</h3>
+      <p>
+        "Due {words.every_so_often(service.interval)} · {service.times_a_cycle} of {visits.with_noun("visit", "visits")}"
+      </p>
+    </header>
+    <dl>
+      // The jobs that set this service apart come first.
+      for line in service.bill.lines.sorted_by(line => -line.item.interval) key line.item.job.id {
+        <BillLine line={line} class.own={line.item.interval == service.interval}/>
+      }
+      <div class="off-road">
+        <dt>"Time off the road"</dt><dd>{words.price(service.bill.off_road)}</dd>
+      </div>
+      <div class="total"><dt>"Total"</dt><dd>{words.price(service.bill.total)}</dd></div>
+    </dl>
+  </article>
+}
+
+view BillLine(line: Line, ...div) {
+  <div ...>
+    <dt>{line.item.job.name}</dt>
+    if line.is_included {
+      <dd class="free">"included"</dd>
+    } else {
+      <dd>{words.price(line.charge())}</dd>
+    }
+  </div>
+}
