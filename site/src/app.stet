@@ -3,6 +3,7 @@ import widgets/tooltips
 import ./garage
 import ./views/base_picker { BasePicker }
 import ./views/bus_form { BusForm }
+import ./views/diary_table { Diary }
 import ./views/job_list { JobList }
 import ./views/ladder_drawing { LadderDrawing }
 import ./views/life_table { LifeTable }
@@ -38,6 +39,7 @@ view Page() {
           <BasePicker plan={plan}/>
           <LifeTable ladder={plan.ladder}/>
           <ServiceCards plan={plan}/>
+          <Diary plan={plan}/>
         </div>
       }
     </main>

@@ -1,5 +1,6 @@
 // The page's state, which is one sheet that's saved in the browser.
 import storage
+import time { Date }
 import extra/undo
 import widgets/toasts
 import ./draft { Draft }
@@ -75,3 +76,5 @@ pub fn choose_base(base: Interval?) { change(it => it.base = base) }
 pub fn prefer_weeks(is_preferred: Bool) {
   change(it => (it.prefers_weeks, it.base) = (is_preferred, none))
 }
+
+pub fn start_on(date: Date?) { change(it => it.start = date) }

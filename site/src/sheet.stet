@@ -1,9 +1,18 @@
 // Everything that the mechanic has entered. All else is worked out from this.
 import json { Json }
+import time { Date }
 import ./jobs { Jobs }
 import ./ladder { Interval }
 import ./workload { Bus }
 
-// `base` is a base interval that was chosen in place of the cheapest.
-pub data Sheet { bus: Bus, jobs: Jobs, prefers_weeks: Bool = false, base: Interval? = none }
+// `base` is a base interval that was chosen in place of the cheapest, and `start` is the date of
+// the ladder's day 0.
+pub data Sheet {
+  bus: Bus,
+  jobs: Jobs,
+  prefers_weeks: Bool = false,
+  base: Interval? = none,
+  start: Date? = none,
+}
+
 pub Sheet is Json

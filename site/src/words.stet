@@ -34,6 +34,17 @@ pub fn all_limits(limits: Limits) -> Text {
   Meter.all.filter_map(meter => limits.on(meter).map(amount => limit(amount, meter))).join(" or ")
 }
 
+// A bus's name as the start of a file's name.
+pub fn file_stem(name: Str) -> Text {
+  var plain = ""
+  for byte in name.lower_ascii().bytes {
+    plain.push(if byte is 'a'..='z' | '0'..='9' { byte } else { ' ' })
+  }
+
+  if plain.is_blank() { "bus" } else { plain.words().list().join("-") }
+}
+
+expect file_stem(" No. 7/B ") == "no-7-b" and file_stem("") == "bus"
 expect price(1234) == "$1,234" and price(1234.5) == "$1,234.50"
 
 expect [10.0, 1.04, 11.46, 0.05].map(visits)

@@ -1,0 +1,96 @@
+// The dates of the coming visits.
+import browser
+import fields
+import icons { Icon }
+import locale
+import time { Date }
+import extra/data_table
+import ../diary { Booking, as_spreadsheet, coming_visits }
+import ../garage
+import ../jobs { Money }
+import ../plan { Plan }
+import ../words
+
+data VisitRow { date: Date, rung: Size, jobs: Int, bill: Money }
+VisitRow is fields.Fields
+
+const columns: List<data_table.Column> = [
+  data_table.column("date", "Date"),
+  data_table.column("rung", "Service"),
+  data_table.column("jobs", "Jobs"),
+  data_table.column("bill", "Bill"),
+]
+
+pub view Diary(plan: Plan) {
+  var today = locale.local_date(Clock.now()) else time.date(Clock.now())
+
+  <section class="panel diary" class.unset={garage.sheet.start is none}>
+    <hgroup>
+      <h2>"The coming visits"</h2>
+      <p>
+        "The ladder starts from a day when every job is done. If you change the plan later, start it "
+        "from another such day."
+      </p>
+    </hgroup>
+    <StartForm first={garage.sheet.start else @today}/>
+    if garage.sheet.start is some(start) {
+      <Bookings bookings={coming_visits(plan, start, @today)}/>
+    }
+  </section>
+}
+
+// The date waits for its button, since one that's half typed would be saved otherwise.
+view StartForm(first: Date) {
+  var date: Date? = first
+
+  task follow_sheet {
+    restart on first
+
+    @date = first
+  }
+
+  <form on.submit={garage.start_on(@date)}>
+    <label>"Every job is done on" <input type="date" required value={edit @date}/></label>
+    <button>"Set the dates"</button>
+  </form>
+}
+
+view Bookings(bookings: List<Booking>) {
+  live rows = bookings.map(row_for)
+  live table = data_table.table(@rows, row => "{row.date}", columns, default_sort: "date")
+
+  fn download() {
+    Files.download(
+      File([as_spreadsheet(bookings)], "{words.file_stem(garage.sheet.bus.name)}-visits.csv")
+    )
+  }
+
+  <data_table.Table table={@table} label="The coming visits" cards={false}>
+    view cell(row, field) {
+      match field {
+        "date" => <span class="date">
+          "{locale.date(row.date, :short_weekday)}, {locale.date(row.date)}"
+        </span>
+        "rung" => <b class="letter rung-{row.rung}">{words.letter(row.rung)}</b>
+        "jobs" => <span class="count">"{row.jobs}"</span>
+        else => <span class="bill">{words.price(row.bill)}</span>
+      }
+    }
+  </data_table.Table>
+  if @table.page_count > 1 {
+    <data_table.Footer table={@table} label="Pages of visits"/>
+  }
+  <button class="download" on.click={download()}>
+    <Icon name={icons.download}/>"Download as a spreadsheet"
+  </button>
+}
+
+fn row_for(booking: Booking) -> VisitRow {
+  bill = booking.service.bill
+  VisitRow {
+    date: booking.date,
+    rung: booking.service.rung,
+    jobs: bill.lines.size,
+    bill: bill.total,
+  }
+}

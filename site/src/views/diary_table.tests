@@ -1,0 +1,49 @@
+import csv
+import test_tabs { css }
+import ../small_bus { open_with, small_sheet }
+
+with test_tabs
+
+test "there are no dates until a start is set, and then they're kept" {
+  tab = open_with(small_sheet())
+  expect tab.value("Every job is done on") == "2027-03-01" and tab.count(css(".date")) == 0
+  tab.type("Every job is done on", "2027-01-04")
+  tab.click("Set the dates")
+  tab.reload()
+
+  expect tab.texts(css(".date")) == [
+    "Sat, Mar 20, 2027", "Thu, Jun 3, 2027", "Tue, Aug 17, 2027", "Sun, Oct 31, 2027",
+    "Fri, Jan 14, 2028",
+  ]
+  expect tab.texts(css(".diary .letter")) == ["A", "B", "A", "C", "A"]
+  expect tab.texts(css(".diary .count")) == ["1", "2", "1", "3", "1"]
+  expect tab.texts(css(".diary .bill")) == ["$300", "$600", "$300", "$1,400", "$300"]
+}
+
+test "whole weeks keep every visit on the starting weekday" {
+  tab = open_with(small_sheet())
+  tab.click("Set the dates")
+  tab.click("Keep visits on one weekday")
+  expect tab.texts(css(".date")).map(date => date.first_bytes(3).text()) == List.filled(6, "Mon")
+}
+
+test "Undo takes a start back, in its field too" {
+  tab = open_with(small_sheet())
+  tab.type("Every job is done on", "2027-06-01")
+  tab.click("Set the dates")
+  tab.click("Undo")
+  expect tab.value("Every job is done on") == "2027-03-01" and tab.count(css(".date")) == 0
+}
+
+test "the spreadsheet has each visit's date, bill and jobs" {
+  tab = open_with(small_sheet())
+  tab.click("Set the dates")
+  tab.click("Download as a spreadsheet")
+  file = tab.downloads()[0]
+  expect file.name == "bus-9-visits.csv"
+  expect csv.rows(file.text(), ',')[..3] == [
+    ["Date", "Service", "Bill", "Jobs"],
+    ["2027-03-01", "C", "1400.00", "Major; Oil; Brakes"],
+    ["2027-05-15", "A", "300.00", "Oil"],
+  ]
+}
