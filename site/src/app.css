@@ -24,3 +24,4 @@ main, .inputs, .details { display: grid; grid-template-columns: minmax(0, 1fr); 
     scrollbar-width: thin;
   }
 }
+.page > .alert { margin-bottom: 1rem; }

@@ -1,3 +1,4 @@
+import widgets/shortcuts
 import widgets/toasts
 import widgets/tooltips
 import ./garage
@@ -12,8 +13,24 @@ import ./views/service_cards { ServiceCards }
 import ./views/summary { Summary }
 import ./views/toolbar { Toolbar }
 
+type Shortcut = undo | redo
+
+const commands: List<shortcuts.Command<Shortcut>> = [
+  shortcuts.Command { id: :undo, label: "Undo", keys: "mod+z" },
+  shortcuts.Command { id: :redo, label: "Redo", keys: "mod+shift+z" },
+]
+
 view Page() {
-  <div class="page">
+  var listener = shortcuts.Listener()
+
+  fn run(shortcut: Shortcut) {
+    match shortcut {
+      :undo => garage.undo()
+      :redo => garage.redo()
+    }
+  }
+
+  <div class="page" on.keydown={if @listener.press(event, commands) is some(found) { run(found) }}>
     <header class="masthead">
       <img src="/icon.svg" alt=""/>
       <hgroup>
@@ -22,6 +39,11 @@ view Page() {
       </hgroup>
       <Toolbar/>
     </header>
+    if garage.is_unreadable {
+      <p class="alert warning" role="alert">
+        "The bus that was saved here can't be read, so this is an example."
+      </p>
+    }
     <main>
       <div class="answer">
         match garage.outcome {

@@ -18,6 +18,11 @@ pub fn Example.sheet(self) -> Sheet {
   }
 }
 
+pub fn blank_sheet() -> Sheet {
+  usage = Usage { miles_a_day: 100, hours_a_day: 8, days_a_week: 7 }
+  sheet_of(Bus { name: "My bus", usage, visit_cost: 300 }, [])
+}
+
 fn job(id: Size, name: Str, price: Price, limits: Limits, inside: Size? = none) -> Job {
   Job { id, name, limits, price, included_in: inside }
 }
@@ -33,7 +38,7 @@ fn sheet_of(bus: Bus, list: [Job]) -> Sheet {
 
 fn city_bus() -> Sheet {
   usage = Usage { miles_a_day: 160, hours_a_day: 13, days_a_week: 7 }
-  sheet_of(Bus { name: "City bus 214", usage, visit_cost: 380 }, [
+  sheet_of(Bus { name: "Example city bus", usage, visit_cost: 380 }, [
     job(1, "Safety inspection", 120, Limits { miles: 6000, months: 3 }),
     job(2, "Chassis lube", 45, Limits { miles: 7500, months: 3 }),
     job(3, "Oil and filter", 290, Limits { miles: 15_000, hours: 850, months: 6 }, inside: 8),
@@ -48,7 +53,7 @@ fn city_bus() -> Sheet {
 
 fn school_bus() -> Sheet {
   usage = Usage { miles_a_day: 85, hours_a_day: 4.5, days_a_week: 5 }
-  sheet_of(Bus { name: "School bus 7", usage, visit_cost: 180 }, [
+  sheet_of(Bus { name: "Example school bus", usage, visit_cost: 180 }, [
     job(1, "Safety inspection", 95, Limits { miles: 3000, months: 2 }, inside: 6),
     job(2, "Chassis lube", 35, Limits { miles: 5000, months: 4 }),
     job(3, "Oil and filter", 220, Limits { miles: 10_000, hours: 300, months: 6 }),
@@ -61,7 +66,7 @@ fn school_bus() -> Sheet {
 
 fn intercity_coach() -> Sheet {
   usage = Usage { miles_a_day: 480, hours_a_day: 11, days_a_week: 6 }
-  sheet_of(Bus { name: "Coach 58", usage, visit_cost: 900 }, [
+  sheet_of(Bus { name: "Example coach", usage, visit_cost: 900 }, [
     job(1, "Safety inspection", 160, Limits { miles: 10_000, months: 3 }),
     job(2, "Restroom service", 85, Limits { months: 1 }),
     job(3, "Oil and filter", 380, Limits { miles: 25_000, hours: 500 }, inside: 7),

@@ -16,6 +16,7 @@ live store = storage.slot("garage-sheet", Example.city.sheet(), on.outside_chang
 
 pub live sheet = @store.value
 pub live outcome = plan_for(@sheet)
+pub live is_unreadable = @store.is_unreadable
 pub live can_undo = @history.can_undo()
 pub live can_redo = @history.can_redo()
 
@@ -29,7 +30,7 @@ fn forget_history() {
 action offer_undo(news: Text) {
   restart if running
 
-  if await toasts.show_with_button(news, "Put it back") { undo() }
+  if await toasts.show_with_button(news, "Undo that") { undo() }
 }
 
 fn save(next: Sheet) {
@@ -78,3 +79,10 @@ pub fn prefer_weeks(is_preferred: Bool) {
 }
 
 pub fn start_on(date: Date?) { change(it => it.start = date) }
+
+pub fn replace_sheet(next: Sheet, news: Str) {
+  // With no change there's no step, and Undo would take back an earlier one.
+  if next == @sheet { return }
+  change(it => it = next)
+  offer_undo(news)
+}

@@ -70,7 +70,7 @@ test "a removed job can be put back, until something else is changed" {
   tab.click("Change Major")
   tab.click("Remove job")
   expect tab.texts(css(".job small")) == ["9,000 mi or 800 h", "15,000 mi or 12 mo"]
-  tab.click("Put it back")
+  tab.click("Undo that")
   expect figures(tab)[1] == "$3,163"
 
   tab.click("Change Oil")

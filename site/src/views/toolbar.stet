@@ -1,25 +1,69 @@
+import browser
 import icons { Icon }
+import json
+import uploads
+import widgets/menus
+import widgets/toasts
+import ../examples { Example, blank_sheet }
 import ../garage
+import ../sheet { Sheet }
+import ../words
 
 pub view Toolbar() {
   <div class="row toolbar">
-    <button
-      class="ghost icon"
-      aria-label="Undo"
-      data-tip="Undo"
-      disabled={not garage.can_undo}
-      on.click={garage.undo()}
-    >
+    <IconButton label="Undo" disabled={not garage.can_undo} on.click={garage.undo()}>
       <Icon name={icons.undo_2}/>
-    </button>
-    <button
-      class="ghost icon"
-      aria-label="Redo"
-      data-tip="Redo"
-      disabled={not garage.can_redo}
-      on.click={garage.redo()}
-    >
+    </IconButton>
+    <IconButton label="Redo" disabled={not garage.can_redo} on.click={garage.redo()}>
       <Icon name={icons.redo_2}/>
-    </button>
+    </IconButton>
+    <uploads.FileButton
+      class="ghost icon"
+      aria-label="Open a bus file"
+      data-tip="Open a bus file"
+      accept=".json"
+      multiple={false}
+      on.files={for file in value { open_file(file) }}
+    >
+      <Icon name={icons.folder_open}/>
+    </uploads.FileButton>
+    <IconButton label="Save this bus to a file" on.click={save_file()}>
+      <Icon name={icons.save}/>
+    </IconButton>
+    <IconButton label="Print" on.click={Window.print()}><Icon name={icons.printer}/></IconButton>
+    <menus.Menu class="new-bus">
+      view label() { <Icon name={icons.bus}/>"New bus" }
+      <menus.MenuItem on.click={garage.replace_sheet(blank_sheet(), "Started a new bus.")}>
+        "Start with no jobs"
+      </menus.MenuItem>
+      for example in Example.all {
+        <menus.MenuItem on.click={garage.replace_sheet(example.sheet(), "Opened an example.")}>
+          "Example: {example.label}"
+        </menus.MenuItem>
+      }
+    </menus.Menu>
   </div>
+}
+
+view IconButton(label: Str, children: view(), ...button) {
+  <button class="ghost icon" aria-label={label} data-tip={label} ...>children()</button>
+}
+
+fn save_file() {
+  name = "{words.file_stem(garage.sheet.bus.name)}.json"
+  Files.download(File([json.encode(garage.sheet)], name))
+}
+
+action open_file(file: File) {
+  queue if running
+
+  text = (await Files.read_text(file)) else ""
+  if json.try_decode<Sheet>(text) is some(sheet) {
+    garage.replace_sheet(sheet, "Opened {Files.name(file)}.")
+  } else {
+    toasts.show(
+      "{Files.name(file)} isn't a bus file from this page, so nothing has changed.",
+      kind: :error,
+    )
+  }
 }

@@ -1,0 +1,68 @@
+import json
+import test_tabs { BrowserTab, css, open_tab }
+import ../small_bus { enter, figures, open_with, small_sheet }
+
+with test_tabs
+
+fn choose_file(tab: BrowserTab, name: Str, text: Str) {
+  tab.add_file(name, "application/json", text.bytes)
+  tab.type(css("input[type=file]"), name)
+}
+
+fn start(tab: BrowserTab, item: Str) {
+  tab.click("New bus")
+  tab.click(item)
+}
+
+test "a new bus replaces the old one, which can be brought back" {
+  tab = open_with(small_sheet())
+  start(tab, "Example: School bus")
+  expect figures(tab)[0] == "45 days"
+  start(tab, "Start with no jobs")
+  start(tab, "Start with no jobs")
+  expect tab.is_visible("No jobs yet")
+
+  tab.click("Undo that")
+  expect tab.value("Bus name") == "Example school bus"
+  tab.press("ctrl+z")
+  expect tab.value("Bus name") == "Bus 9"
+  tab.press("ctrl+shift+z")
+  expect tab.value("Bus name") == "Example school bus"
+}
+
+test "a saved file opens as the same plan in another browser" {
+  tab = open_with(small_sheet())
+  enter(tab, "Base interval", "80")
+  tab.click("Save this bus to a file")
+  file = tab.downloads()[0]
+
+  other = open_tab("/", browser: "office")
+  choose_file(other, file.name, file.text())
+  expect other.is_visible("Opened bus-9.json.")
+  expect figures(other) == ["80 days", "$3,954", "$892", "$576"]
+}
+
+test "a file that's damaged, or breaks a rule, changes nothing" {
+  tab = open_with(small_sheet())
+  good = json.encode(small_sheet())
+  choose_file(
+    tab,
+    "odd.json",
+    each(
+      "",
+      "[1]",
+      good.replace("1000.00", "1.00"),
+      good.replace(`"days_a_week":7`, `"days_a_week":0`),
+    ),
+  )
+  expect tab.is_visible("odd.json isn't a bus file from this page, so nothing has changed.")
+  expect figures(tab)[1] == "$3,163" and tab.is_disabled("Undo")
+}
+
+test "a saved bus that can't be read is owned up to" {
+  tab = open_tab("/")
+  expect tab.count(css(".alert")) == 0
+  tab.store(:local, "garage-sheet", "nonsense")
+  tab.reload()
+  expect tab.is_visible("The bus that was saved here can't be read, so this is an example.")
+}
