@@ -66,3 +66,9 @@ html, body { background: var(--paper); }
 .legend { display: flex; flex-wrap: wrap; gap: 0.2rem 1rem; margin: 0; padding: 0; font-size: 0.8rem; list-style: none; }
 .legend li { display: flex; align-items: center; gap: 0.35rem; margin: 0; color: var(--muted-foreground); }
 .toolbar .new-bus { margin-inline-start: 0.4rem; border: 1px solid var(--input); background: var(--card); }
+
+@media print {
+  html, body { background: none; }
+  .toolbar, .panel.picker, .panel.method, .panel > header > button { display: none; }
+  .panel { break-inside: avoid; }
+}

@@ -8,6 +8,7 @@ import ./views/diary_table { Diary }
 import ./views/job_list { JobList }
 import ./views/ladder_drawing { LadderDrawing }
 import ./views/life_table { LifeTable }
+import ./views/method { Method }
 import ./views/obstacle { NoLadder }
 import ./views/service_cards { ServiceCards }
 import ./views/summary { Summary }
@@ -62,6 +63,7 @@ view Page() {
           <LifeTable ladder={plan.ladder}/>
           <ServiceCards plan={plan}/>
           <Diary plan={plan}/>
+          <Method/>
         </div>
       }
     </main>

@@ -17,7 +17,7 @@ pub view BasePicker(plan: Plan) {
     garage.choose_base(if base == plan.cheapest.base { none } else { base })
   }
 
-  <section class="panel">
+  <section class="panel picker">
     <hgroup>
       <h2>"Fewer visits, or less waste?"</h2>
       <p>
