@@ -3,6 +3,7 @@
 @palette { color: #f7b916; gray: warm; buttons: ink }
 
 :root {
+  --background: var(--card);
   --bus-yellow: #f7b916;
   --panel-radius: 0.9rem;
   --paper: #f4f2ec;
@@ -26,7 +27,6 @@ html, body { background: var(--paper); }
 .rung-5, .rung-11 { --hue: 0; }
 
 .panel {
-  --background: var(--card);
   display: grid;
   grid-template-columns: minmax(0, 1fr);
   gap: 0.9rem;

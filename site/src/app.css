@@ -8,8 +8,12 @@
 
 main, .inputs, .details { display: grid; grid-template-columns: minmax(0, 1fr); align-content: start; gap: 1rem; }
 
+@media (44rem <= width < 72rem) {
+  .inputs { grid-template-columns: 2fr 3fr; align-items: start; }
+}
+
 /* On a wide screen the inputs stay in view beside the results that they change. */
-@media screen and (width >= 62rem) {
+@media screen and (width >= 72rem) {
   main { grid-template: "inputs answer" auto "inputs details" 1fr / 21.5rem minmax(0, 1fr); }
   .answer { grid-area: answer; }
   .details { grid-area: details; }

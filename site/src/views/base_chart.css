@@ -50,12 +50,13 @@
 
 .base { padding-inline: 0.25rem; border-radius: 0.3rem; }
 .chosen .base { z-index: 1; background: var(--foreground); color: var(--card); font-weight: 700; pointer-events: none; }
-.packed .bar:nth-child(even):not(.chosen) .base { visibility: hidden; }
+.packed :is(.bar:nth-child(even):not(.chosen), .chosen + .bar, .bar:has(+ .chosen)) .base { visibility: hidden; }
 
 .swatch { width: 0.9rem; height: 0.9rem; border-radius: 3px; print-color-adjust: exact; }
 
 @media (width < 44rem) {
   .crowded .bar:not(:nth-child(5n + 1), .chosen) .base { visibility: hidden; }
+  .crowded :is(.chosen + .bar, .bar:has(+ .chosen)) .base { visibility: hidden; }
 }
 
 @media (prefers-reduced-motion) {

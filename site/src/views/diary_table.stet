@@ -5,19 +5,20 @@ import icons { Icon }
 import locale
 import time { Date }
 import extra/data_table
+import ../costs { Service }
 import ../diary { Booking, as_spreadsheet, coming_visits }
 import ../garage
 import ../jobs { Money }
 import ../plan { Plan }
 import ../words
 
-data VisitRow { date: Date, rung: Size, jobs: Int, bill: Money }
+data VisitRow { date: Date, rung: Size, jobs: Text, bill: Money }
 VisitRow is fields.Fields
 
 const columns: List<data_table.Column> = [
   data_table.column("date", "Date"),
   data_table.column("rung", "Service"),
-  data_table.column("jobs", "Jobs"),
+  data_table.column("jobs", "Jobs", sortable: false, cell_class: "wrap"),
   data_table.column("bill", "Bill"),
 ]
 
@@ -72,7 +73,7 @@ view Bookings(bookings: List<Booking>) {
           "{locale.date(row.date, :short_weekday)}, {locale.date(row.date)}"
         </span>
         "rung" => <b class="letter rung-{row.rung}">{words.letter(row.rung)}</b>
-        "jobs" => <span class="count">"{row.jobs}"</span>
+        "jobs" => <span class="jobs">{row.jobs}</span>
         else => <span class="bill">{words.price(row.bill)}</span>
       }
     }
@@ -90,7 +91,15 @@ fn row_for(booking: Booking) -> VisitRow {
   VisitRow {
     date: booking.date,
     rung: booking.service.rung,
-    jobs: bill.lines.size,
+    jobs: main_jobs(booking.service),
     bill: bill.total,
   }
+}
+
+// Names the jobs on the service's own rung, and counts those below it.
+fn main_jobs(service: Service) -> Text {
+  own = service.bill.lines.filter(line => line.item.interval == service.interval)
+  names = own.map(line => line.item.job.name).join(", ")
+  others = service.bill.lines.size - own.size
+  if others == 0 { names } else { "{names} and {others} more" }
 }

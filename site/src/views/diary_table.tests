@@ -16,7 +16,8 @@ test "there are no dates until a start is set, and then they're kept" {
     "Fri, Jan 14, 2028",
   ]
   expect tab.texts(css(".diary .letter")) == ["A", "B", "A", "C", "A"]
-  expect tab.texts(css(".diary .count")) == ["1", "2", "1", "3", "1"]
+  expect tab.texts(css(".diary .jobs"))
+    == ["Oil", "Brakes and 1 more", "Oil", "Major and 2 more", "Oil"]
   expect tab.texts(css(".diary .bill")) == ["$300", "$600", "$300", "$1,400", "$300"]
 }
 

@@ -25,7 +25,7 @@
 
 .track { display: grid; grid-auto-columns: minmax(0, 1fr); grid-auto-flow: column; }
 .track > span { display: flex; justify-content: center; }
-.job-row .track { background: linear-gradient(var(--rung) 0 0) center / 100% 1px no-repeat; }
+.job-row .track { align-self: stretch; align-items: center; background: linear-gradient(var(--rung) 0 0) center / 100% 1px no-repeat; }
 
 .block { display: block; width: min(72%, 3rem); height: 1.35rem; border-radius: 3px; background: var(--rung); }
 .included { background: var(--card); box-shadow: inset 0 0 0 1.5px var(--rung); }

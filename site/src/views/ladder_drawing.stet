@@ -54,7 +54,7 @@ view Rung(plan: Plan, service: Service, days: List<Size>) {
       <b class="letter">{words.letter(service.rung)}</b>
       <span>
         <strong>{words.days(service.interval)}</strong>
-        <small>"{service.interval / plan.ladder.base()} × base"</small>
+        <small>"{(service.interval / plan.ladder.base()).with_commas()} × base"</small>
       </span>
     </div>
     <div class="rows">

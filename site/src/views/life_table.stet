@@ -46,7 +46,7 @@ pub view LifeTable(ladder: Ladder) {
       <h2>"Useful life thrown away"</h2>
       <p>"A job that's done early loses the share of its price that it had left to run."</p>
     </hgroup>
-    <data_table.Table table={@table} label="Useful life thrown away" class="in-pane">
+    <data_table.Table table={@table} label="Useful life thrown away">
       view cell(row, field) {
         match field {
           "limit" => <span class="limit">

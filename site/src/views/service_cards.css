@@ -1,4 +1,4 @@
-.cards { display: grid; grid-template-columns: repeat(auto-fill, minmax(13rem, 1fr)); gap: 0.7rem; }
+.cards { display: grid; grid-template-columns: repeat(auto-fill, minmax(12.3rem, 1fr)); gap: 0.7rem; }
 
 .service {
   display: grid;
