@@ -33,6 +33,12 @@ action offer_undo(news: Text) {
   if await toasts.show_with_button(news, "Undo that") { undo() }
 }
 
+// Another tab may have saved a change that this one hasn't heard of yet.
+fn newest_sheet() -> Sheet {
+  @store.read_again()
+  @sheet
+}
+
 fn save(next: Sheet) {
   @store.set(next)
   offer_undo.stop()
@@ -40,19 +46,18 @@ fn save(next: Sheet) {
 
 // Saves a change as one step that can be undone. If it fails, nothing changes.
 fn change<E>(make_change: fn(edit Sheet) fails E) fails E {
-  @store.read_again()
-  var next = copy @sheet
+  var next = newest_sheet()
   @history.change(edit next, make_change)
   save(next)
 }
 
 pub fn undo() {
-  var next = copy @sheet
+  var next = newest_sheet()
   if @history.undo(edit next) { save(next) }
 }
 
 pub fn redo() {
-  var next = copy @sheet
+  var next = newest_sheet()
   if @history.redo(edit next) { save(next) }
 }
 
@@ -82,7 +87,7 @@ pub fn start_on(date: Date?) { change(it => it.start = date) }
 
 pub fn replace_sheet(next: Sheet, news: Str) {
   // With no change there's no step, and Undo would take back an earlier one.
-  if next == @sheet { return }
+  if next == newest_sheet() { return }
   change(it => it = next)
   offer_undo(news)
 }

@@ -1,4 +1,5 @@
-import test_tabs { css, open_tab, role }
+import json
+import test_tabs { css, open_tab }
 import ../jobs { Job }
 import ../limits { Limits }
 import ../small_bus { enter, figures, open_with, sheet_of, small_sheet }
@@ -62,4 +63,12 @@ test "two tabs keep each other's changes, and Undo can't erase them" {
   enter(second, "Engine hours a day", "8")
   expect first.value("Engine hours a day") == "8" and second.value("Miles a day") == "120"
   expect first.is_disabled("Undo")
+}
+
+test "Undo can't erase another tab's change that hasn't been announced yet" {
+  tab = open_with(small_sheet())
+  enter(tab, "Miles a day", "120")
+  tab.store(:local, "garage-sheet", json.encode(sheet_of([])), is_heard: false)
+  tab.click("Undo")
+  expect tab.is_visible("No jobs yet")
 }
