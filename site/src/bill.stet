@@ -1,5 +1,5 @@
 // What one visit to the garage costs.
-import ./jobs { Job, Money, Price }
+import ./jobs { Job, Jobs, Money, Price }
 import ./ladder { Ladder, Placed }
 
 // One job on a bill. It `is_included` if a larger job on the same bill pays for it.
@@ -58,4 +58,11 @@ pub proof fn never_charges_for_both(ladder: Ladder, day: Size, nested: [Placed])
   claim every line in bill_for(ladder, day).lines { line.item != small or line.charge() == 0 }
 
   if nested.size > 2 { never_charges_for_both(ladder, day, nested[1..]) }
+}
+
+// What this bill charges for the jobs that `large` would have covered, at any depth.
+pub fn Bill.charged_inside(self, large: Job, jobs: Jobs) -> Money {
+  jobs.inside(large).sum(small => {
+    (@line_for(small).map(line => Money(line.charge())) else 0) + @charged_inside(small, jobs)
+  })
 }

@@ -1,6 +1,7 @@
 // A checklist and a bill for each service.
 import ../bill { Line }
 import ../costs { Service }
+import ../jobs { Job }
 import ../plan { Plan }
 import ../words
 
@@ -15,7 +16,22 @@ pub view ServiceCards(plan: Plan) {
         <ServiceCard service={service} visits={plan.ladder.cycle() / plan.ladder.base()}/>
       }
     </div>
+    for job in plan.ladder.workload.jobs.all { <Bargain plan={plan} job={job}/> }
   </section>
+}
+
+// Every job waits for the highest rung that it can. That isn't always best for a package that costs
+// less than the jobs in it, so the mechanic is told when it would pay to do one sooner.
+view Bargain(plan: Plan, job: Job) {
+  jobs = plan.ladder.workload.jobs
+  service =
+    plan.services.first_where(it => it.bill.charged_inside(job, jobs) > job.price) else return
+
+  <p class="alert warning bargain">
+    "{job.name} costs {words.price(job.price)}, but the {words.letter(service.rung)} service pays "
+    "{words.price(service.bill.charged_inside(job, jobs))} for jobs that it includes. Shorten its "
+    "limit to {words.days(service.interval)} to have it done in their place."
+  </p>
 }
 
 // `visits` is how many there are in one turn of the ladder.

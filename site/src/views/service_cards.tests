@@ -1,5 +1,7 @@
 import test_tabs { css }
-import ../small_bus { open_with, small_sheet }
+import ../jobs { Job }
+import ../limits { Limits }
+import ../small_bus { open_with, sheet_of, small_sheet }
 
 with test_tabs
 
@@ -12,10 +14,25 @@ test "each service has its bill, and the largest doesn't charge for the oil that
     "Due every 300 days · 1 of 4 visits",
   ]
 
+  expect tab.count(css(".bargain")) == 0
   expect tab.texts(css(".service .own dt")) == ["Oil", "Brakes", "Major"]
   expect tab.texts(css(".service.rung-0 dd")) == ["$200", "$100", "$300"]
   expect tab.texts(css(".service.rung-1 dd")) == ["$300", "$200", "$100", "$600"]
   expect tab.texts(css(".service.rung-2 dt"))
     == ["Major", "Brakes", "Oil", "Time off the road", "Total"]
   expect tab.texts(css(".service.rung-2 dd")) == ["$1,000", "$300", "included", "$100", "$1,400"]
+}
+
+test "a package that's cheaper than the jobs in it is pointed out" {
+  tab = open_with(sheet_of([
+    Job { id: 1, name: "Package", limits: Limits { months: 12 }, price: 400 },
+    Job { id: 2, name: "Oil", limits: Limits { miles: 7300 }, price: 300, included_in: 1 },
+    Job { id: 3, name: "Filter", limits: Limits { miles: 7300 }, price: 200, included_in: 1 },
+    Job { id: 4, name: "Brakes", limits: Limits { months: 12 }, price: 2000 },
+  ]))
+
+  expect tab.texts(css(".bargain")) == [
+    "Package costs $400, but the A service pays $500 for jobs that it includes. Shorten its limit "
+      + "to 73 days to have it done in their place.",
+  ]
 }
