@@ -58,8 +58,17 @@ pub spec fn is_within(limits: Limits, usage: Usage, days: Int) -> Bool {
     and (if limits.months is some(months) { days <= shortest_span(months) } else { true })
 }
 
+// The days before a month, counting from a January, in years that have no leap day.
+spec fn days_before(month: Int) -> Int {
+  lengths = [31, 28, 31, 30, 31, 30, 31, 31, 30, 31, 30, 31]
+  month / 12 * 365 + lengths[..month % 12].sum()
+}
+
 // The fewest days that so many months in a row can have. A month can be February, so it's 28 days.
 fn shortest_span(months: Limit) -> Size {
+  claim every first in 0..12 { result <= days_before(first + months) - days_before(first) }
+  claim any first in 0..12 { result == days_before(first + months) - days_before(first) }
+
   part_year: [Size; 12] = [0, 28, 59, 89, 120, 150, 181, 212, 242, 273, 303, 334]
   months / 12 * 365 + part_year[months % 12]
 }

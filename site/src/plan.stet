@@ -1,6 +1,7 @@
 // All that the page shows for one sheet.
 import ./costs { Service, Year, services, year_on }
 import ./ladder { Interval, Ladder }
+import ./limits { is_within }
 import ./own_clocks { OwnClocks, on_own_clocks }
 import ./search { Search }
 import ./sheet { Sheet }
@@ -29,6 +30,10 @@ pub fn plan_for(sheet: Sheet) -> Outcome {
   claim if result is :planned(plan) {
     plan.ladder.workload.bus == sheet.bus and plan.ladder.workload.jobs == sheet.jobs
   }
+
+  // Only an empty list, or a job that can't last a day, is left without a plan.
+  spec can_wait = every job in sheet.jobs.all { is_within(job.limits, sheet.bus.usage, 1) }
+  claim (result is :planned(_)) == (can_wait and sheet.jobs.all.size > 0)
 
   workload = Workload(sheet.bus, sheet.jobs) catch obstacle { return :blocked(obstacle) }
   search = Search(workload, sheet.prefers_weeks)

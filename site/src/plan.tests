@@ -1,3 +1,4 @@
+import ./bill { bill_for }
 import ./examples { Example }
 import ./samples { job, workload_of }
 
@@ -30,4 +31,14 @@ test "a ladder pays off for every example" {
   plan = planned(each(Example.city, Example.school, Example.coach).sheet())
   expect plan.year.total() < plan.own_clocks.total
   expect plan.year.visits < plan.own_clocks.visits
+}
+
+test "the service that's shown for a day has that day's proved bill, on any base" {
+  sheet = each(Example.city, Example.school, Example.coach).sheet()
+  for base in planned(sheet).bases {
+    plan = planned(Sheet { ..sheet, base })
+    for day in plan.visit_days(2 * plan.ladder.cycle()) {
+      expect plan.service_on(day).bill == bill_for(plan.ladder, day)
+    }
+  }
 }
