@@ -23,7 +23,8 @@ only been tried in Chromium.
 5. Give the date of a visit at which every job is done, and you get the dates of those that follow,
    to print or download.
 
-The bus is kept in the browser, and can be saved to a file. Every change can be undone.
+The bus is kept in the browser, and can be saved to a file. Undo takes back the last 100 changes,
+until the page is reloaded or another tab changes the bus.
 
 ## The rules
 

@@ -22,6 +22,9 @@ test "the cheapest base is marked, and its bar is drawn to scale" {
   // The tallest bar is for 28 days, at $1,304 + $1,826. This one is $487 and $70.
   expect tab.texts(css(".scale span")) == ["$3,200", "$2,400", "$1,600", "$800", "$0"]
   expect height(tab, "off-road").contains("15.2188%") and height(tab, "wasted").contains("2.1875%")
+
+  // Rounding leaves at most a dollar or two of used life above the floor.
+  expect height(tab, "used").starts_with("height: 0")
 }
 
 test "picking a bar replans, and says what the choice costs" {
@@ -66,4 +69,11 @@ test "visits can be kept to one weekday, unless a job can't wait a week" {
 
   enter(tab, "Miles a day", "2000")
   expect tab.is_visible("A job falls due in under a week, so visits can't keep to one weekday.")
+}
+
+test "going back to the cheapest bar, or to whole weeks, lets go of a chosen base" {
+  tab = open_with(small_sheet())
+  tab.click(eighty)
+  tab.click(each(css(".cheapest input"), "Keep visits on one weekday"))
+  expect tab.is_disabled("Use the cheapest") and tab.count(css(".alert")) == 0
 }

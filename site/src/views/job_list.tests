@@ -16,6 +16,8 @@ test "a first job is converted to days as it's typed, and then planned" {
   expect tab.is_visible("No jobs yet")
   tab.click("Add a job")
   tab.type("Job name", "Oil")
+  tab.type("Miles", "99")
+  expect tab.texts(css(".in-days")) == ["Under a day", "", ""]
   tab.type("Miles", "9,000")
   tab.type("Months", "3")
   expect tab.texts(css(".in-days")) == ["90 days", "", "89 days, first"]

@@ -29,6 +29,7 @@ test "the drawing has each job at each visit that does it" {
   expect tab.texts(css(".interval small")) == ["4 × base", "2 × base", "1 × base"]
   expect [row(tab, 2, 4), row(tab, 1, 4), row(tab, 0, 4)] == ["...#", ".#.#", "###o"]
   expect tab.attribute(css(".ladder .included"), "data-tip") == "Oil, day 300: included"
+  expect tab.attribute(css(".rung.rung-2 .block"), "data-tip") == "Major, day 300: $1,000"
 
   expect tab.texts(css(".visit .letter")) == ["A", "B", "A", "C"]
   expect tab.texts(css(".visit-day")) == ["75", "150", "225", "300"]

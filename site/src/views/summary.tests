@@ -31,6 +31,7 @@ test "the roads have a stop for each visit of the first year" {
 
   expect tab.texts(css(".stop b")) == ["A", "B", "A", "C"]
   expect (tab.attribute(css(".stop.rung-1"), "style") else "").contains("left: 41.09")
+  expect (tab.attribute(css(".stop[data-tip='Day 80']"), "style") else "").contains("left: 21.91")
 }
 
 test "a ladder that costs more than it saves says so" {
