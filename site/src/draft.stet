@@ -5,9 +5,10 @@ import ./jobs { Job, Jobs, Refusal, max_jobs }
 import ./limits { Limit, Limits, Meter }
 import ./words
 
-// `id` is none for a new job. `limits` has what was typed for each meter, in the meters' order.
+// `original` is the job as it was when the form opened, or none for a new one. `limits` has what
+// was typed for each meter, in the meters' order.
 pub data Draft {
-  id: Size? = none,
+  original: Job? = none,
   name: Text = "",
   limits: List<Text> = ["", "", ""],
   price: Text = "",
@@ -16,7 +17,7 @@ pub data Draft {
 
 pub fn Draft.of(job: Job) -> Draft {
   Draft {
-    id: job.id,
+    original: job,
     name: job.name,
     limits: Meter.all.map(meter => job.limits.on(meter).map(n => n.with_commas()) else ""),
     price: write_price(job.price),
@@ -33,6 +34,11 @@ pub fn Draft.readable_limits(self) -> Limits? {
   Limits { miles, hours, months }
 }
 
+// Another tab, or an Undo, may have changed the job or given its id to a different one.
+pub fn Draft.is_outdated(self, jobs: Jobs) -> Bool {
+  @original is some(original) and not jobs.all.has(original)
+}
+
 pub type Field = name | limit(Meter) | price | included_in
 pub data Mistake { field: Field, advice: Text }
 
@@ -42,7 +48,11 @@ pub fn Draft.save_to(self, edit jobs: Jobs) {
 }
 
 fn Draft.to_job(self, jobs: Jobs) -> Job {
-  id = @id else jobs.unused_id()
+  if @is_outdated(jobs) {
+    fail Mistake { field: :name, advice: "This job has changed elsewhere. Cancel, and look again." }
+  }
+
+  id = @original?.id else jobs.unused_id()
   name = unicode.trim(@name)
   if name.is_empty() {
     fail Mistake { field: :name, advice: "Give the job a name." }

@@ -9,10 +9,10 @@ pub view JobDialog(start: Draft, on.close) {
   var draft = start
   var mistake: Mistake? = none
 
-  live title = if start.id is none { "Add a job" } else { "Change {start.name}" }
-  live others = garage.sheet.jobs.all.filter(job => some(job.id) != start.id)
-  live inside =
-    garage.sheet.jobs.all.filter(job => start.id is not none and job.included_in == start.id)
+  live jobs = garage.sheet.jobs
+  live title = if start.original is none { "Add a job" } else { "Change {start.name}" }
+  live others = @jobs.all.filter(job => some(job.id) != start.original?.id)
+  live inside = start.original.map(job => @jobs.inside(job)) else []
 
   fn is_wrong(field: Field) -> Bool { @mistake is some(mistake) and mistake.field == field }
 
@@ -92,8 +92,8 @@ pub view JobDialog(start: Draft, on.close) {
       </label>
       if @mistake is some(mistake) { <p class="alert danger" role="alert">{mistake.advice}</p> }
       <footer>
-        if start.id is some(id) {
-          <button type="button" class="ghost danger remove" on.click={remove(id)}>
+        if start.original is some(job) and not start.is_outdated(@jobs) {
+          <button type="button" class="ghost danger remove" on.click={remove(job.id)}>
             "Remove job"
           </button>
         }

@@ -96,3 +96,17 @@ test "two tabs can each add a job at the same time" {
   second.click("Save job")
   expect first.texts(css(".job .name")) == ["Major", "Oil", "Brakes", "Wipers", "Belts"]
 }
+
+test "a form that was left open can't overwrite a job that has changed since" {
+  first = open_with(small_sheet())
+  first.click("Change Brakes")
+  expect first.is_visible("Remove job")
+  second = open_tab("/")
+  second.click("New bus")
+  second.click("Example: School bus")
+
+  first.click("Save job")
+  expect first.is_visible("This job has changed elsewhere. Cancel, and look again.")
+  expect not first.is_visible("Remove job")
+  expect second.texts(css(".job .name"))[2] == "Oil and filter"
+}
