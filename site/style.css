@@ -47,6 +47,7 @@ html, body { background: var(--paper); }
 .fields { display: grid; grid-template-columns: repeat(2, minmax(0, 1fr)); align-items: start; gap: 0.7rem; }
 .fields .whole { grid-column: 1 / -1; }
 .fields input { min-width: 0; width: 100%; }
+.input:has([aria-invalid=true]) { border-color: var(--destructive); }
 .toolbar { --gap: 0.25rem; }
 
 .letter {

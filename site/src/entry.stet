@@ -29,8 +29,8 @@ pub fn write_price(price: Price) -> Text { price.text().with_commas().replace(".
 pub const price_advice = "Enter dollars, from 0 to 9,999,999."
 
 pub table BusField | label: Str              | unit: Str | advice: Str {
-  miles_a_day      | "Miles a day"           | "mi"      | "Enter more than 0 miles, up to 2,400, with at most two decimals."
-  hours_a_day      | "Engine hours a day"    | "h"       | "Enter more than 0 hours, up to 24, with at most two decimals."
+  miles_a_day      | "Miles a day"           | "mi"      | "Enter miles, from 0.01 to 2,400."
+  hours_a_day      | "Engine hours a day"    | "h"       | "Enter hours, from 0.01 to 24."
   days_a_week      | "Days it runs a week"   | "days"    | "Enter whole days, from 1 to 7."
   visit_cost       | "Off-road cost a visit" | "$"       | price_advice
 }

@@ -69,6 +69,6 @@ fn percent(part: Int, whole: Int) -> F64 { F64(part * 100) / F64(whole) }
 
 fn describe(trial: Trial) -> Text {
   year = trial.year
-  "{words.days(trial.base)}: {words.dollars(year.total())} a year, with {words.visits(year.visits)} "
-    + "and {words.dollars(year.wasted)} thrown away"
+  "{words.days(trial.base)}: {words.dollars(year.total())} a year, "
+    + "with {words.visits(year.visits)} and {words.dollars(year.wasted)} thrown away"
 }

@@ -73,8 +73,9 @@ fn verdict(plan: Plan) -> Text {
   (base, cheapest) = (plan.ladder.base(), plan.cheapest)
   if base != cheapest.base {
     extra = words.dollars(plan.year.total() - cheapest.year.total())
-    return "A base of {words.days(base)} costs {extra} a year more than {words.days(cheapest.base)}, "
-      + "with {words.visits(plan.year.visits)} instead of {words.visit_count(cheapest.year.visits)}."
+    return "A base of {words.days(base)} costs {extra} a year more than "
+      + "{words.days(cheapest.base)}, with {words.visits(plan.year.visits)} instead of "
+      + "{words.visit_count(cheapest.year.visits)}."
   }
 
   workload = plan.ladder.workload

@@ -29,8 +29,8 @@ pub view Diary(plan: Plan) {
     <hgroup>
       <h2>"The coming visits"</h2>
       <p>
-        "The ladder starts from a day when every job is done. If you change the plan later, start it "
-        "from another such day."
+        "The ladder starts from a day when every job is done. If you change the plan later, start "
+        "it from another such day."
       </p>
     </hgroup>
     <StartForm first={garage.sheet.start else @today}/>

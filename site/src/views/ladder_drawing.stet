@@ -14,17 +14,16 @@ pub view LadderDrawing(plan: Plan) {
   live all_days = plan.visit_days(plan.ladder.cycle())
   live page_count = Size(@all_days.size.ceil_div(visits_a_page))
   live page_shown = Size(@page.clamp(1, @page_count))
-  live days = @all_days[
-    (@page_shown - 1) * visits_a_page..min(@page_shown * visits_a_page, @all_days.size)
-  ].list()
+  live skipped = (@page_shown - 1) * visits_a_page
+  live days = @all_days[@skipped..min(@skipped + visits_a_page, @all_days.size)].list()
 
   <section class="panel">
     <header>
       <hgroup>
         <h2>"The service ladder"</h2>
         <p class="cycle">
-          "{@all_days.size.with_noun("visit", "visits")} in {words.days(plan.ladder.cycle())}, and then "
-          "it starts over. Each service also does all the jobs below it."
+          "{@all_days.size.with_noun("visit", "visits")} in {words.days(plan.ladder.cycle())}, "
+          "and then it starts over. Each service also does all the jobs below it."
         </p>
       </hgroup>
       <ul class="legend">

@@ -5,14 +5,14 @@ pub view Method() {
     <ul>
       <li>
         <b>"Limits become days, in the worst case. "</b>
-        "Part days are dropped, and months are as short as the calendar can make them, so one month "
-        "is 28 days and six are 181. If the bus does more than the daily use that you entered, its "
-        "jobs will fall due sooner than this page says."
+        "Part days are dropped, and months are as short as the calendar can make them, so one "
+        "month is 28 days and six are 181. If the bus does more than the daily use that you "
+        "entered, its jobs will fall due sooner than this page says."
       </li>
       <li>
         <b>"Every base interval is tried, "</b>
-        "up to the soonest limit. Each rung is a whole multiple of the one below, and each job waits "
-        "for the highest rung that it can."
+        "up to the soonest limit. Each rung is a whole multiple of the one below, and each job "
+        "waits for the highest rung that it can."
       </li>
       <li>
         <b>"A visit is paid for once, "</b>
@@ -20,13 +20,15 @@ pub view Method() {
       </li>
       <li>
         <b>"Life thrown away "</b>
-        "is a job's price times the share of its limit that was left. A larger job counts only what "
-        "it adds to the jobs that it includes. This is part of the cost a year, and not an extra."
+        "is a job's price times the share of its limit that was left. A larger job counts only "
+        "what it adds to the jobs that it includes. This is part of the cost a year, and not an "
+        "extra."
       </li>
       <li>
         <b>"With no ladder, "</b>
-        "each job is done on the day that it falls due. Jobs that happen to meet still share a visit, "
-        "and included jobs are still free. Yearly figures are long-run averages, to the nearest dollar."
+        "each job is done on the day that it falls due. Jobs that happen to meet still share a "
+        "visit, and included jobs are still free. Yearly figures are long-run averages, to the "
+        "nearest dollar."
       </li>
     </ul>
   </details>

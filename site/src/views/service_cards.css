@@ -12,7 +12,7 @@
 
 .service header { padding: 0.5rem 0.7rem; background: var(--rung); color: var(--on-rung); print-color-adjust: exact; }
 .service h3 { margin: 0; color: inherit; font-size: 1.05rem; font-weight: 800; }
-.service header p { font-size: 0.75rem; }
+.service header p { font-size: 0.78rem; line-height: 1.3; }
 
 dl { display: flex; flex-direction: column; gap: 0.2rem; margin: 0; padding: 0.6rem 0.7rem; }
 dl > div { display: flex; justify-content: space-between; gap: 0.5rem; }

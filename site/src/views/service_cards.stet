@@ -39,9 +39,8 @@ view ServiceCard(service: Service, visits: Int) {
   <article class="service rung-{service.rung}">
     <header>
       <h3>"{words.letter(service.rung)} service"</h3>
-      <p>
-        "Due {words.every_so_often(service.interval)} · {service.times_a_cycle} of {visits.with_noun("visit", "visits")}"
-      </p>
+      <p>"Due {words.every_so_often(service.interval)}"</p>
+      <p>"{service.times_a_cycle.with_commas()} of {visits.with_noun("visit", "visits")}"</p>
     </header>
     <dl>
       // The jobs that set this service apart come first.

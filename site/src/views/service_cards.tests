@@ -9,9 +9,9 @@ test "each service has its bill, and the largest doesn't charge for the oil that
   tab = open_with(small_sheet())
   expect tab.texts(css(".service h3")) == ["A service", "B service", "C service"]
   expect tab.texts(css(".service header p")) == [
-    "Due every 75 days · 2 of 4 visits",
-    "Due every 150 days · 1 of 4 visits",
-    "Due every 300 days · 1 of 4 visits",
+    "Due every 75 days", "2 of 4 visits",
+    "Due every 150 days", "1 of 4 visits",
+    "Due every 300 days", "1 of 4 visits",
   ]
 
   expect tab.count(css(".bargain")) == 0
