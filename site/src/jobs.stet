@@ -48,6 +48,21 @@ pub type Refusal = not_larger(large: Job, small: Job) | too_many
 pub fn Jobs.put(edit self, job: Job) {
   claim if fails { identical(self, old self) } else { @all.has(job) }
   claim every other in old @all { other.id == job.id or @all.has(other) }
+  claim if succeeds {
+    every other in @all {
+      other == job or (other.id != job.id and (old @all).has(other))
+    }
+  }
+
+  // It's refused only for a price that's out of order, or for want of room.
+  spec is_in_order = not job.includes(job) and every other in old @all {
+    other.id == job.id
+      or ((if other.includes(job) { job.price < other.price })
+        and (if job.includes(other) { other.price < job.price }))
+  }
+
+  spec has_room = old @all.size < max_jobs or any other in old @all { other.id == job.id }
+  claim succeeds == (is_in_order and has_room)
 
   if job.includes(job) { fail Refusal.not_larger(job, job) }
   for other in @all {
@@ -64,13 +79,29 @@ pub fn Jobs.put(edit self, job: Job) {
   }
 }
 
+spec fn unlinked(job: Job) -> Job { Job { ..job, included_in: none } }
+
 // The jobs that the removed one included are still part of whatever included it.
 pub fn Jobs.remove(edit self, id: Size) {
-  position = @all.find_where(job => job.id == id) else return
-  removed = @all[position]
-  var kept = copy @all
-  _ = kept.remove(position)
-  @all = kept.map(job => {
+  spec before = old @all
+
+  // That job goes, and the others are kept, in order, with their names, limits and prices.
+  claim @all.map(unlinked) == before.filter(job => job.id != id).map(unlinked)
+
+  // One job includes another just if it did before, directly or through the one that's removed.
+  claim every large in @all {
+    every small in @all {
+      large.includes(small) == any was in before {
+        was.id == small.id
+          and (large.includes(was) or any gone in before {
+            gone.id == id and large.includes(gone) and gone.includes(was)
+          })
+      }
+    }
+  }
+
+  removed = @get(id) else return
+  @all = @all.filter(job => job.id != id).map(job => {
     if removed.includes(job) { Job { ..job, included_in: removed.included_in } } else { job }
   })
 }

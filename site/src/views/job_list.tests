@@ -1,4 +1,6 @@
 import test_tabs { css, open_tab, role }
+import ../jobs { Job }
+import ../limits { Limits }
 import ../small_bus { enter, figures, open_with, sheet_of, small_sheet }
 
 with test_tabs
@@ -80,6 +82,19 @@ test "a removed job can be put back, until something else is changed" {
   expect tab.is_visible("Removed Oil.")
   enter(tab, "Miles a day", "90")
   expect not tab.is_visible("Removed Oil.")
+}
+
+test "a large service still covers what a removed job included" {
+  tab = open_with(sheet_of([
+    Job { id: 1, name: "Major", limits: Limits { months: 6 }, price: 1000 },
+    Job { id: 2, name: "Minor", limits: Limits { months: 6 }, price: 400, included_in: 1 },
+    Job { id: 3, name: "Oil", limits: Limits { months: 6 }, price: 200, included_in: 2 },
+  ]))
+
+  tab.click("Change Minor")
+  tab.click("Remove job")
+  expect tab.texts(css(".job small")) == ["6 mo", "6 mo · in Major"]
+  expect tab.texts(css(".service dd")) == ["$1,000", "included", "$100", "$1,100"]
 }
 
 test "two tabs can each add a job at the same time" {
