@@ -1,3 +1,4 @@
+import json
 import ./examples { Example }
 
 test "a job that's opened and saved stays as it was" {
@@ -33,4 +34,13 @@ test "each mistake is pinned on its field" {
   }
 
   expect jobs == Example.city.sheet().jobs
+}
+
+test "a new job neither replaces nor includes one from a file, whatever ids the file has" {
+  ids = each(`"id":1,"included_in":2`, `"id":72057594037927936,"included_in":1`)
+  var jobs =
+    json.decode<Jobs>(`{"all":[{` + ids + `,"name":"Oil","limits":{"months":3},"price":50}]}`)
+  Draft { name: "Brakes", limits: ["", "", "6"], price: "300" }.save_to(edit jobs)
+  expect jobs.all.map(job => job.name) == ["Oil", "Brakes"]
+  expect jobs.around(jobs.all[0]) is none
 }

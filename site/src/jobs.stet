@@ -33,7 +33,15 @@ pub fn Jobs.new() -> Jobs { Jobs { all: [] } }
 
 pub fn Jobs.get(self, id: Size) -> Job? { @all.first_where(job => job.id == id) }
 
-pub fn Jobs.unused_id(self) -> Size { (@all.map(job => job.id).max() else 0) + 1 }
+// A file may say that a job is included in one that it doesn't have. That id is passed over too, or
+// the new job would be taken to cover the old one.
+pub fn Jobs.unused_id(self) -> Size {
+  claim every job in @all { job.id != result and job.included_in != some(result) }
+
+  var id = Size.of((@all.map(job => job.id).max() else 0) + 1) else 1
+  while @all.any(job => job.id == id or job.included_in == some(id)) { id += 1 }
+  id
+}
 
 // The jobs that `large` includes directly.
 pub fn Jobs.inside(self, large: Job) -> List<Job> { @all.filter(small => large.includes(small)) }
