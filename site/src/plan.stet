@@ -1,11 +1,10 @@
 // All that the page shows for one sheet.
 import ./costs { Service, Year, services, year_on }
 import ./ladder { Interval, Ladder }
-import ./limits { is_within }
 import ./own_clocks { OwnClocks, on_own_clocks }
-import ./search { Search }
+import ./search { Search, fits }
 import ./sheet { Sheet }
-import ./workload { Obstacle, Workload }
+import ./workload { Obstacle, Workload, can_all_wait }
 
 // A base interval that was tried, and a year on its cheapest ladder.
 pub data Trial { key base: Interval, year: Year }
@@ -32,8 +31,30 @@ pub fn plan_for(sheet: Sheet) -> Outcome {
   }
 
   // Only an empty list, or a job that can't last a day, is left without a plan.
-  spec can_wait = every job in sheet.jobs.all { is_within(job.limits, sheet.bus.usage, 1) }
-  claim (result is :planned(_)) == (can_wait and sheet.jobs.all.size > 0)
+  claim (result is :planned(_))
+    == (sheet.jobs.all.size > 0 and can_all_wait(sheet.jobs, sheet.bus.usage, 1))
+
+  // The bases that can be chosen are just those that fit.
+  claim if result is :planned(plan) {
+    every base: Interval {
+      plan.bases.has(base) == fits(base, plan.ladder.workload, sheet.prefers_weeks)
+    }
+  }
+
+  // A chosen base is used if it fits. Otherwise the one that's shown as the cheapest is.
+  claim if result is :planned(plan) {
+    if sheet.base is some(chosen) and fits(chosen, plan.ladder.workload, sheet.prefers_weeks) {
+      plan.ladder.base() == chosen
+    } else {
+      plan.ladder.base() == plan.cheapest.base
+    }
+  }
+
+  // Keeping to one weekday makes every interval whole weeks, as long as every job can wait a week.
+  spec keeps_weekday = sheet.prefers_weeks and can_all_wait(sheet.jobs, sheet.bus.usage, 7)
+  claim if keeps_weekday and result is :planned(plan) {
+    plan.ladder.base() % 7 == 0 and every item in plan.ladder.placed { item.interval % 7 == 0 }
+  }
 
   workload = Workload(sheet.bus, sheet.jobs) catch obstacle { return :blocked(obstacle) }
   search = Search(workload, sheet.prefers_weeks)

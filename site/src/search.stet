@@ -6,7 +6,7 @@
 import ./costs { dollars }
 import ./jobs { Money }
 import ./ladder { Interval, Ladder, Rungs }
-import ./workload { Workload }
+import ./workload { Workload, can_all_wait }
 
 // Costs that differ by less than this many dollars a day are a tie.
 const tie = 0.000_000_01
@@ -15,14 +15,30 @@ const tie = 0.000_000_01
 // above it, and the next rung is `times` as long.
 data Climb { cost: F64, times: Int? = none }
 
+// Whether the bus can come in every `base` days. No job may be due sooner, and the base has to be
+// whole weeks if those are preferred, unless a job can't wait a week.
+pub spec fn fits(base: Interval, workload: Workload, prefers_weeks: Bool) -> Bool {
+  (jobs, usage) = (workload.jobs, workload.bus.usage)
+  can_all_wait(jobs, usage, base)
+    and (base % 7 == 0 or not prefers_weeks or not can_all_wait(jobs, usage, 7))
+}
+
 // `bases` has the intervals that were tried, shortest first. `climbs` is indexed by days.
 pub type Search { workload: Workload, pub readonly bases: List<Interval>, climbs: List<Climb> }
 
-// Tries whole weeks alone if `prefers_weeks`, unless a job can't wait that long.
 pub fn Search.new(workload: Workload, prefers_weeks: Bool) -> Search {
+  // Every base that fits is tried, and no other.
+  claim every base: Interval {
+    result.bases.has(base) == fits(base, workload, prefers_weeks)
+  }
+
   longest = workload.first_deadline()
   step = if prefers_weeks and longest >= 7 { 7 } else { 1 }
   bases = List.filled_by(longest / step, i => Interval((i + 1) * step))
+  prove every base: Interval {
+    if base <= longest and base % step == 0 { bases[base / step - 1] == base }
+  }
+
   Search { workload, bases, climbs: cheapest_climbs(workload) }
 }
 
@@ -63,6 +79,8 @@ fn cheapest_climbs(workload: Workload) -> List<Climb> {
 
 // The cheapest ladder that brings the bus in every `base` days.
 pub fn Search.ladder_on(self, base: Interval) -> Ladder {
+  claim result.base() == base
+
   var rungs = Rungs(base)
   while @climbs[rungs.top()].times is some(times) { rungs.climb(times) }
   Ladder(@workload, rungs)

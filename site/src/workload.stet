@@ -20,13 +20,20 @@ pub type Workload { pub readonly bus: Bus, pub readonly jobs: Jobs, pub readonly
       if large.job.includes(small.job) { small.deadline <= large.deadline }
     }
   }
+  claim every need in @needs {
+    any other in @needs { need.deadline == other.limit }
+  }
+
+// Whether every job can be left for so many days.
+pub spec fn can_all_wait(jobs: Jobs, usage: Usage, days: Int) -> Bool {
+  every job in jobs.all { is_within(job.limits, usage, days) }
+}
 
 // Why there can't be a ladder. A job is `too_soon` if one day's use takes it past a limit.
 pub type Obstacle = no_jobs | too_soon(Job)
 
 pub fn Workload.new(bus: Bus, jobs: Jobs) -> Workload {
-  claim succeeds
-    == (jobs.all.size > 0 and every job in jobs.all { is_within(job.limits, bus.usage, 1) })
+  claim succeeds == (jobs.all.size > 0 and can_all_wait(jobs, bus.usage, 1))
   claim if succeeds { result.bus == bus and result.jobs == jobs }
 
   if jobs.all.is_empty() { fail Obstacle.no_jobs }
@@ -48,7 +55,7 @@ fn deadline(job: Job, jobs: Jobs, usage: Usage) -> Days {
   decreases max_price.units - job.price.units
   claim terminates
   claim result <= job.limits.days_allowed(usage)
-  claim result > 0 or any other in jobs.all { other.limits.days_allowed(usage) == 0 }
+  claim any other in jobs.all { result == other.limits.days_allowed(usage) }
 
   limit = job.limits.days_allowed(usage)
   large = jobs.around(job) else return limit
@@ -58,6 +65,7 @@ fn deadline(job: Job, jobs: Jobs, usage: Usage) -> Days {
 // No base interval can be longer than this.
 pub fn Workload.first_deadline(self) -> Days {
   claim result >= 1 and every need in @needs { result <= need.deadline }
+  claim every days: Days { (days <= result) == can_all_wait(@jobs, @bus.usage, days) }
 
   @needs.map(need => need.deadline).min() else never
 }
