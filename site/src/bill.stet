@@ -24,7 +24,8 @@ pub fn bill_for(ladder: Ladder, day: Size) -> Bill {
   // A job is free if a job that includes it is on the bill, and otherwise costs its price.
   claim every small in result.lines {
     is_covered = any large in result.lines { small.item.job.included_in == some(large.item.job.id) }
-    small.charge() == if is_covered { 0 } else { small.item.job.price }
+    small.is_included == is_covered
+      and small.charge() == if is_covered { 0 } else { small.item.job.price }
   }
 
   // Nothing goes unpaid, since a job is only ever covered by a dearer one.
@@ -34,6 +35,7 @@ pub fn bill_for(ladder: Ladder, day: Size) -> Bill {
   }
 
   // Taking the bus off the road is paid for once, however many services meet on this day.
+  claim result.off_road == ladder.workload.bus.visit_cost
   claim result.total == ladder.workload.bus.visit_cost + result.lines.sum(line => line.charge())
 
   due = ladder.placed.filter(item => item.is_done_on(day))

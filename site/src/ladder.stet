@@ -64,6 +64,20 @@ pub type Ladder {
       if large.job.includes(small.job) { large.interval % small.interval == 0 }
     }
   }
+  claim each_is_on_its_highest_rung(@placed, @rungs)
+
+// A job stays below a rung only if it can't wait that long, or one that includes it is below too.
+spec fn each_is_on_its_highest_rung(placed: [Placed], rungs: Rungs) -> Bool {
+  opaque
+
+  every item in placed {
+    every days in rungs.days {
+      days <= item.interval
+        or days > item.limit
+        or any large in placed { large.job.includes(item.job) and large.interval < days }
+    }
+  }
+}
 
 // Puts each job on the highest rung that it can wait for.
 pub fn Ladder.new(workload: Workload, rungs: Rungs) -> Ladder {
@@ -75,6 +89,16 @@ pub fn Ladder.new(workload: Workload, rungs: Rungs) -> Ladder {
     limit: need.limit,
     interval: rungs.longest_within(need.deadline),
   })
+
+  prove every i, need in workload.needs {
+    need.deadline == need.limit or any large in placed {
+      large.job.includes(need.job) and large.interval == placed[i].interval
+    }
+  }
+
+  prove every i, need in workload.needs {
+    every days in rungs.days { days <= placed[i].interval or days > need.deadline }
+  }
 
   Ladder { workload, rungs, placed }
 }

@@ -79,7 +79,7 @@ fn cheapest_climbs(workload: Workload) -> List<Climb> {
 
 // The cheapest ladder that brings the bus in every `base` days.
 pub fn Search.ladder_on(self, base: Interval) -> Ladder {
-  claim result.base() == base
+  claim result.base() == base and result.workload == @workload
 
   var rungs = Rungs(base)
   while @climbs[rungs.top()].times is some(times) { rungs.climb(times) }

@@ -20,9 +20,19 @@ pub type Workload { pub readonly bus: Bus, pub readonly jobs: Jobs, pub readonly
       if large.job.includes(small.job) { small.deadline <= large.deadline }
     }
   }
-  claim every need in @needs {
-    any other in @needs { need.deadline == other.limit }
+  claim no_deadline_is_early(@needs)
+
+// A deadline is some job's limit. It's sooner than the job's own only for one that includes it.
+spec fn no_deadline_is_early(needs: [Need]) -> Bool {
+  opaque
+
+  every need in needs {
+    (any other in needs { need.deadline == other.limit })
+      and (need.deadline == need.limit or any large in needs {
+        large.job.includes(need.job) and large.deadline == need.deadline
+      })
   }
+}
 
 // Whether every job can be left for so many days.
 pub spec fn can_all_wait(jobs: Jobs, usage: Usage, days: Int) -> Bool {
