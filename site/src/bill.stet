@@ -48,6 +48,15 @@ pub fn bill_for(ladder: Ladder, day: Size) -> Bill {
   Bill { lines, off_road, total: off_road + lines.sum(line => line.charge()) }
 }
 
+// A bill depends on nothing about its day but the jobs that are due.
+pub proof fn same_jobs_same_bill(ladder: Ladder, day: Size, other_day: Size) {
+  require every item in ladder.placed { item.is_done_on(day) == item.is_done_on(other_day) }
+
+  claim bill_for(ladder, day) == bill_for(ladder, other_day)
+
+  filter_same(ladder.placed, item => item.is_done_on(day), item => item.is_done_on(other_day))
+}
+
 // A large service never charges for a smaller one too, however many jobs lie between them. Each job
 // in `nested` is included in the one before it.
 pub proof fn never_charges_for_both(ladder: Ladder, day: Size, nested: [Placed]) {

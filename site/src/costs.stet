@@ -10,7 +10,18 @@ pub fn dollars(money: Money) -> F64 { F64(money.units) / 100.0 }
 // One kind of visit. It does the jobs on its own rung and on every rung below.
 pub data Service { key rung: Size, interval: Interval, times_a_cycle: Int, bill: Bill }
 
+// Whether there's a service for each rung, from the lowest, with the bill of that rung's first day.
+pub spec fn are_services_of(list: [Service], ladder: Ladder) -> Bool {
+  list.size == ladder.rungs.days.size and every i, service in list {
+    service.rung == i
+      and service.interval == ladder.rungs.days[i]
+      and service.bill == bill_for(ladder, service.interval)
+  }
+}
+
 pub fn services(ladder: Ladder) -> List<Service> {
+  claim are_services_of(result, ladder)
+
   List.filled_by(ladder.rungs.days.size, rung => {
     interval = ladder.rungs.days[rung]
 

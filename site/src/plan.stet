@@ -1,5 +1,6 @@
 // All that the page shows for one sheet.
-import ./costs { Service, Year, services, year_on }
+import ./bill { bill_for, same_jobs_same_bill }
+import ./costs { Service, Year, are_services_of, services, year_on }
 import ./ladder { Interval, Ladder }
 import ./own_clocks { OwnClocks, on_own_clocks }
 import ./search { Search, fits }
@@ -11,15 +12,16 @@ pub data Trial { key base: Interval, year: Year }
 
 // `bases` has every base interval that could be chosen, shortest first, and `trials` has those
 // that are worth comparing.
-pub data Plan {
-  ladder: Ladder,
-  services: List<Service>,
-  year: Year,
-  own_clocks: OwnClocks,
-  cheapest: Trial,
-  bases: List<Interval>,
-  trials: List<Trial>,
+pub type Plan {
+  pub readonly ladder: Ladder,
+  pub readonly services: List<Service>,
+  pub readonly year: Year,
+  pub readonly own_clocks: OwnClocks,
+  pub readonly cheapest: Trial,
+  pub readonly bases: List<Interval>,
+  pub readonly trials: List<Trial>,
 }
+  claim are_services_of(@services, @ladder)
 
 pub type Outcome = planned(Plan) | blocked(Obstacle)
 
@@ -79,10 +81,37 @@ fn trial(search: Search, base: Interval) -> Trial {
 
 // The largest service that's due on the day of a visit.
 pub fn Plan.service_on(self, day: Size) -> Service {
-  @services.last_where(service => day % service.interval == 0) else panic("there's no visit then")
+  require day % @ladder.base() == 0
+  claim never panics
+
+  // It's one of the services on the cards, and has just the jobs and charges of that day's bill.
+  claim @services.has(result) and result.bill == bill_for(@ladder, day)
+  claim day % result.interval == 0
+  claim every other in @services { other.rung <= result.rung or day % other.interval != 0 }
+
+  found = @services.last_where(service => day % service.interval == 0) else never
+  prove every days in @ladder.rungs.days { (day % days == 0) == (days <= found.interval) }
+  prove every days in @ladder.rungs.days {
+    (found.interval % days == 0) == (days <= found.interval)
+  }
+
+  proof same_jobs_same_bill(@ladder, day, found.interval)
+  found
 }
 
 // The days of the visits after day 0, up to and including `last_day`.
 pub fn Plan.visit_days(self, last_day: Size) -> List<Size> {
-  List.filled_by(last_day / @ladder.base(), i => Size((i + 1) * @ladder.base()))
+  claim every day: Size {
+    result.has(day) == (0 < day <= last_day and day % @ladder.base() == 0)
+  }
+
+  claim every i in 1..result.size { result[i - 1] < result[i] }
+
+  base = @ladder.base()
+  days = List.filled_by(last_day / base, i => Size((i + 1) * base))
+  prove every day: Size {
+    if 0 < day <= last_day and day % base == 0 { days[day / base - 1] == day }
+  }
+
+  days
 }
