@@ -1,26 +1,115 @@
 // Puts the ladder's visits on the calendar.
 import csv
 import time { Date }
+import ./bill { bill_for }
 import ./costs { Service, days_a_year }
+import ./jobs { Job }
+import ./limits { is_within }
 import ./plan { Plan }
 import ./words
 
 pub data Booking { date: Date, service: Service }
 
+// Whether the diary speaks for this date. It opens today or on `start`, whichever is later, and
+// runs for a year or one turn of the ladder, whichever is longer.
+spec fn is_covered(date: Date, plan: Plan, start: Date, today: Date) -> Bool {
+  days_in = min(time.days_between(start, date), time.days_between(today, date))
+  0 <= days_in <= max(plan.ladder.cycle(), 365)
+}
+
 // The visits from today on, for a year or one turn of the ladder, whichever is longer. The visit on
 // `start` is the largest service, since the ladder counts on every job being fresh then.
 pub fn coming_visits(plan: Plan, start: Date, today: Date) -> List<Booking> {
+  // No visit is left out.
+  claim every date: Date {
+    if is_covered(date, plan, start, today)
+        and time.days_between(start, date) % plan.ladder.base() == 0 {
+      any booking in result { booking.date == date }
+    }
+  }
+
+  // Each is on the ladder, and has a service from the cards, with that day's bill.
+  claim every booking in result {
+    is_right(booking, plan, start) and is_covered(booking.date, plan, start, today)
+  }
+
+  // They're in order, and none is listed twice.
+  claim every i in 1..result.size {
+    time.days_between(result[i - 1].date, result[i].date) == plan.ladder.base()
+  }
+
   base = plan.ladder.base()
   elapsed = max(0, time.days_between(start, today))
   last_day = elapsed + max(plan.ladder.cycle(), days_a_year)
 
   var bookings = List<Booking>()
-  for visit in elapsed.ceil_div(base)..=last_day / base {
+  first = elapsed.ceil_div(base)
+  for visit in first..last_day / base + 1 {
+    invariant bookings.size == visit - first
+    invariant every i, booking in bookings {
+      time.days_between(start, booking.date) == (first + i) * base
+    }
+
+    invariant every booking in bookings {
+      is_right(booking, plan, start) and is_covered(booking.date, plan, start, today)
+    }
+
     date = start.plus_days(visit * base) else break
     bookings.push(Booking { date, service: plan.service_on(visit * base) })
   }
 
+  prove every date: Date {
+    day = time.days_between(start, date)
+    if is_covered(date, plan, start, today) and day % base == 0 {
+      0 <= day / base - first < bookings.size and bookings[day / base - first].date == date
+    }
+  } by {
+    spec day = time.days_between(start, date)
+    time.epoch_day_round_trip(date)
+    prove first <= day / base <= last_day / base
+    prove day / base - first < bookings.size
+    time.epoch_day_round_trip(bookings[day / base - first].date)
+  }
+
   bookings
+}
+
+// A mechanic who goes by the diary alone lets no job run past a limit. Take any stretch of its
+// dates that a job couldn't wait out, even if it were done the day before. A visit in that stretch
+// has it.
+pub proof fn no_job_runs_out(plan: Plan, start: Date, today: Date, job: Job, from: Date, to: Date) {
+  require plan.ladder.workload.jobs.all.has(job)
+  require is_covered(from, plan, start, today) and is_covered(to, plan, start, today)
+  require time.days_between(from, to) >= 0
+  require not is_within(job.limits, plan.ladder.workload.bus.usage, time.days_between(from, to) + 2)
+
+  claim if coming_visits(plan, start, today) returns bookings {
+    any booking in bookings {
+      time.days_between(from, booking.date) >= 0
+        and time.days_between(booking.date, to) >= 0
+        and any line in booking.service.bill.lines { line.item.job == job }
+    }
+  }
+
+  if plan.ladder.placed.first_where(item => item.job == job) is some(item) {
+    spec last = time.days_between(start, to)
+    spec day = last - last % item.interval
+    prove item.interval <= time.days_between(from, to) + 1
+    prove day % item.interval == 0 and day % plan.ladder.base() == 0
+    prove any line in bill_for(plan.ladder, day).lines { line.item == item }
+    if start.plus_days(day) is some(date) {
+      prove time.days_between(start, date) == day
+      prove is_covered(date, plan, start, today)
+    }
+  }
+}
+
+spec fn is_right(booking: Booking, plan: Plan, start: Date) -> Bool {
+  day = time.days_between(start, booking.date)
+  day >= 0
+    and day % plan.ladder.base() == 0
+    and plan.services.has(booking.service)
+    and booking.service.bill == bill_for(plan.ladder, day)
 }
 
 pub fn as_spreadsheet(bookings: [Booking]) -> Text {
