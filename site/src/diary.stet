@@ -112,15 +112,54 @@ spec fn is_right(booking: Booking, plan: Plan, start: Date) -> Bool {
     and booking.service.bill == bill_for(plan.ladder, day)
 }
 
-pub fn as_spreadsheet(bookings: [Booking]) -> Text {
-  var sheet = csv.Writer.for_people(',', [:general, :words, :general, :words])
-  sheet.write_row(["Date", "Service", "Bill", "Jobs"])
+// Whether the row has the visit's date, its service's letter, its total and all of its jobs.
+spec fn is_row_for(row: [Text], booking: Booking) -> Bool {
+  bill = booking.service.bill
+  row.size == 4
+    and row[0] == "{booking.date}"
+    and row[1] == words.letter(booking.service.rung)
+    and row[2] == bill.total.text()
+    and row[3] == bill.lines.map(line => line.item.job.name).join("; ")
+}
+
+// A heading, and then a row for each visit.
+fn spreadsheet_rows(bookings: [Booking]) -> List<List<Text>> {
+  claim result.size == bookings.size + 1 and result[0].size == 4
+  claim every i, booking in bookings { is_row_for(result[i + 1], booking) }
+
+  var rows: List<List<Text>> = [["Date", "Service", "Bill", "Jobs"]]
   for booking in bookings {
     bill = booking.service.bill
     jobs = bill.lines.map(line => line.item.job.name).join("; ")
-    sheet.write_row(["{booking.date}", words.letter(booking.service.rung), bill.total.text(), jobs])
+    rows.push(["{booking.date}", words.letter(booking.service.rung), bill.total.text(), jobs])
   }
 
-  // Excel needs this mark to read accents.
-  "\u{feff}{sheet.take_text()}"
+  rows
+}
+
+// Excel needs this mark to read accents.
+const byte_order_mark = "\u{feff}"
+
+pub fn as_spreadsheet(bookings: [Booking]) -> Text {
+  // After the mark, it's CSV that reads back as just those rows, whatever the jobs are called.
+  claim result.starts_with(byte_order_mark)
+  claim csv.is_written_table(
+    result.bytes[byte_order_mark.size..],
+    spreadsheet_rows(bookings),
+    ',',
+    true,
+  )
+
+  rows = spreadsheet_rows(bookings)
+  var sheet = csv.Writer.for_people(',', [:general, :words, :general, :words])
+  for at, row in rows {
+    invariant sheet.escapes_formulas() and sheet.separator_byte() == ','
+    invariant csv.is_written_table(sheet.pending_text(), rows[..at], ',', true)
+
+    spec before = sheet.pending_text()
+    sheet.write_row(row)
+    proof csv.written_table_grows(sheet.pending_text(), before, rows, at, sheet)
+  }
+
+  "{byte_order_mark}{sheet.take_text()}"
 }

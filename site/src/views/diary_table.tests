@@ -42,9 +42,12 @@ test "the spreadsheet has each visit's date, bill and jobs" {
   tab.click("Download as a spreadsheet")
   file = tab.downloads()[0]
   expect file.name == "bus-9-visits.csv"
-  expect csv.rows(file.text(), ',')[..3] == [
+  expect csv.rows(file.text(), ',') == [
     ["Date", "Service", "Bill", "Jobs"],
     ["2027-03-01", "C", "1400.00", "Major; Oil; Brakes"],
     ["2027-05-15", "A", "300.00", "Oil"],
+    ["2027-07-29", "B", "600.00", "Oil; Brakes"],
+    ["2027-10-12", "A", "300.00", "Oil"],
+    ["2027-12-26", "C", "1400.00", "Major; Oil; Brakes"],
   ]
 }
