@@ -1,5 +1,6 @@
 import csv
-import test_tabs { css }
+import test_tabs { BrowserTab, css }
+import ../sheet { Sheet }
 import ../small_bus { open_with, small_sheet }
 
 with test_tabs
@@ -50,4 +51,34 @@ test "the spreadsheet has each visit's date, bill and jobs" {
     ["2027-10-12", "A", "300.00", "Oil"],
     ["2027-12-26", "C", "1400.00", "Major; Oil; Brakes"],
   ]
+}
+
+// There are 53 visits, on the Mondays from March 1, 2027.
+fn open_weekly() -> BrowserTab {
+  tab = open_with(Sheet { ..small_sheet(), base: 7 })
+  tab.click("Set the dates")
+  tab
+}
+
+test "a long list of visits is shown in pages, and downloaded whole" {
+  tab = open_weekly()
+  var dates = tab.texts(css(".date"))
+  for page in ["2", "3"] {
+    tab.click(css(".diary button", text: page))
+    dates += tab.texts(css(".date"))
+  }
+
+  expect dates.size == 53 and Set.of(dates).size == 53
+  expect dates[25] == "Mon, Aug 23, 2027" and dates[52] == "Mon, Feb 28, 2028"
+  tab.click("Download as a spreadsheet")
+  expect csv.rows(tab.downloads()[0].text(), ',').size == 1 + 53
+}
+
+test "paper has all of the visits, and not just the page that's on the screen" {
+  tab = open_weekly()
+  tab.click(css(".diary button", text: "3"))
+  tab.set_printing(true)
+  expect tab.count(css(".date")) == 53
+  tab.set_printing(false)
+  expect tab.texts(css(".date")) == ["Mon, Feb 14, 2028", "Mon, Feb 21, 2028", "Mon, Feb 28, 2028"]
 }
