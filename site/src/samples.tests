@@ -1,5 +1,5 @@
 // Builds the workloads and ladders that the rules are tested on.
-import ./jobs { Job, Jobs, Price }
+import ./jobs { Job, Jobs, Money, Price }
 import ./ladder { Interval, Ladder, Rungs }
 import ./limits { Limit, Limits, Usage }
 import ./workload { Bus, Workload }
@@ -28,4 +28,42 @@ pub fn ladder_of(work: Workload, base: Interval, steps: [Int]) -> Ladder {
   var rungs = Rungs(base)
   for times in steps { rungs.climb(times) }
   Ladder(work, rungs)
+}
+
+type Few = Int where 0 <= it <= 4
+type Life = Int where 1 <= it <= 48
+pub type Dollars = Int where 0 <= it <= 500
+
+// `larger` picks one of the later jobs to be included in, or none if it's 0.
+pub data Drawn { life: Life, own_price: Dollars, larger: Few }
+
+// Each job's price covers those that it includes.
+pub fn drawn_jobs(drawn: [Drawn]) -> List<Job> {
+  var list = List<Job>()
+  for id, next in drawn {
+    inside = list.filter(small => small.included_in == some(id)).sum(small => small.price)
+    price = Price(inside + Money.units(next.own_price * 100 + 1))
+    included_in: Size? = if next.larger > 0 { id + next.larger } else { none }
+    list.push(job(id, next.life, price, included_in: included_in))
+  }
+
+  list
+}
+
+// The jobs crowd into packages, and most of those cost less than the jobs in them would apart.
+pub fn packaged_jobs(drawn: [Drawn]) -> List<Job> {
+  var list = List<Job>()
+  for id, next in drawn {
+    dearest = list.filter(small => small.included_in == some(id)).map(small => small.price).max()
+    price = match dearest {
+      some(inside) => Price(inside + Money.units(next.own_price * 20 + 1))
+      none => Price(Money.units((next.own_price + 50) * 100))
+    }
+
+    larger = min(id + next.larger, drawn.size - 1)
+    included_in: Size? = if larger > id { larger } else { none }
+    list.push(job(id, next.life, price, included_in: included_in))
+  }
+
+  list
 }

@@ -1,7 +1,7 @@
 import ./bill { bill_for }
 import ./costs { year_on }
-import ./jobs { Job, Price }
-import ./samples { job, ladder_of, workload_of }
+import ./jobs { Job }
+import ./samples { Dollars, Drawn, drawn_jobs, job, ladder_of, packaged_jobs, workload_of }
 
 fn cheapest(work: Workload, prefers_weeks: Bool = false) -> List<Interval> {
   search = Search(work, prefers_weeks)
@@ -33,26 +33,6 @@ test "a shortlist is short, and has the cheapest base and the chosen one" {
   shortlist = search.shortlist(chosen: 3)
   expect search.cheapest_base() == 500
   expect shortlist.size <= 43 and shortlist.has(500) and shortlist[0] == 3 and shortlist[1] > 230
-}
-
-type Few = Int where 0 <= it <= 4
-type Life = Int where 1 <= it <= 48
-type Dollars = Int where 0 <= it <= 500
-
-// `larger` picks one of the later jobs to be included in, or none if it's 0.
-data Drawn { life: Life, own_price: Dollars, larger: Few }
-
-// Each job's price covers those that it includes.
-fn drawn_jobs(drawn: [Drawn]) -> List<Job> {
-  var list = List<Job>()
-  for id, next in drawn {
-    inside = list.filter(small => small.included_in == some(id)).sum(small => small.price)
-    price = Price(inside + Money.units(next.own_price * 100 + 1))
-    included_in: Size? = if next.larger > 0 { id + next.larger } else { none }
-    list.push(job(id, next.life, price, included_in: included_in))
-  }
-
-  list
 }
 
 // Pays for every visit of one cycle, and returns the cents for a day.
@@ -102,4 +82,71 @@ test "what isn't thrown away is what the jobs would cost at their limits" (drawn
   for base in search.bases {
     expect (F64(year_on(search.ladder_on(base)).used) - at_limits).abs() <= 1.5
   }
+}
+
+// Tries every ladder on this base that has a job to do at each visit.
+fn least_cost_on(work: Workload, base: Interval) -> F64 {
+  var least = lived_cost(ladder_of(work, base, []))
+  for times in work.first_deadline() / base + 1..=work.last_deadline() / base {
+    least = min(least, least_cost(work, base, [times], base * times))
+  }
+
+  least
+}
+
+test "with discounted packages too, each base gets its cheapest ladder, and the cheapest wins" (
+  drawn: [Drawn; 5],
+  visit: Dollars,
+  prefers_weeks: Bool,
+) {
+  work = workload_of(packaged_jobs(drawn), visit_cost: Money.units(visit * 100))
+  search = Search(work, prefers_weeks)
+  best = lived_cost(search.ladder_on(search.cheapest_base()))
+  for base in search.bases {
+    ladder = search.ladder_on(base)
+    expect ladder.rungs.days.all(days => ladder.placed.any(item => item.interval == days))
+    expect (lived_cost(ladder) - least_cost_on(work, base)).abs() < 0.0001
+    expect (F64(year_on(ladder).total()) - lived_cost(ladder) * 3.65).abs() < 0.5001
+    expect best < least_cost(work, base, [], base) + 0.0001
+  }
+}
+
+// The cents for a day, when each job is done at the interval in its position. Ids are positions.
+fn cost_at(work: Workload, intervals: [Int]) -> F64 {
+  cycle = intervals.max() else panic("there are jobs")
+  var cents = 0
+  for day in 1..=cycle {
+    due = work.jobs.all.filter(it => day % intervals[it.id] == 0)
+    if not due.is_empty() { cents += work.bus.visit_cost.units }
+    for small in due {
+      if due.all(large => small.included_in != some(large.id)) { cents += small.price.units }
+    }
+  }
+
+  F64(cents) / F64(cycle)
+}
+
+// Tries every way to give the remaining jobs intervals that nest, however early that does them.
+fn least_cost_anyhow(work: Workload, intervals: List<Int>) -> F64 {
+  next = work.jobs.all.get(intervals.size) else return cost_at(work, intervals)
+  inside = work.jobs.inside(next).map(small => intervals[small.id])
+  var least = 1.0e18
+  for days in 1..=(next.limits.miles else panic("samples have miles")) {
+    is_nested = intervals.all(other => other % days == 0 or days % other == 0)
+    if is_nested and inside.all(other => other <= days) {
+      least = min(least, least_cost_anyhow(work, intervals + [days]))
+    }
+  }
+
+  least
+}
+
+test "when no package is discounted, it never pays to do a job below its highest rung" (
+  drawn: [Drawn; 4],
+  visit: Dollars,
+) {
+  work = workload_of(drawn_jobs(drawn), visit_cost: Money.units(visit * 100))
+  search = Search(work, prefers_weeks: false)
+  found = search.ladder_on(search.cheapest_base())
+  expect (lived_cost(found) - least_cost_anyhow(work, [])).abs() < 0.0001
 }
