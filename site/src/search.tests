@@ -1,6 +1,6 @@
-import ./bill { bill_for }
 import ./costs { year_on }
 import ./jobs { Job }
+import ./slow_costs { least_cost_anyhow, lived_cost }
 import ./samples { Dollars, Drawn, drawn_jobs, job, ladder_of, packaged_jobs, workload_of }
 
 fn cheapest(work: Workload, prefers_weeks: Bool = false) -> List<Interval> {
@@ -33,18 +33,6 @@ test "a shortlist is short, and has the cheapest base and the chosen one" {
   shortlist = search.shortlist(chosen: 3)
   expect search.cheapest_base() == 500
   expect shortlist.size <= 43 and shortlist.has(500) and shortlist[0] == 3 and shortlist[1] > 230
-}
-
-// Pays for every visit of one cycle, and returns the cents for a day.
-fn lived_cost(ladder: Ladder) -> F64 {
-  var cents = 0
-  for day in 1..=ladder.cycle() {
-    if ladder.placed.any(item => item.is_done_on(day)) {
-      cents += bill_for(ladder, day).total.units
-    }
-  }
-
-  F64(cents) / F64(ladder.cycle())
 }
 
 // Tries every ladder that begins with these steps, and whose top rung is `top`.
@@ -109,36 +97,6 @@ test "with discounted packages too, each base gets its cheapest ladder, and the 
     expect (F64(year_on(ladder).total()) - lived_cost(ladder) * 3.65).abs() < 0.5001
     expect best < least_cost(work, base, [], base) + 0.0001
   }
-}
-
-// The cents for a day, when each job is done at the interval in its position. Ids are positions.
-fn cost_at(work: Workload, intervals: [Int]) -> F64 {
-  cycle = intervals.max() else panic("there are jobs")
-  var cents = 0
-  for day in 1..=cycle {
-    due = work.jobs.all.filter(it => day % intervals[it.id] == 0)
-    if not due.is_empty() { cents += work.bus.visit_cost.units }
-    for small in due {
-      if due.all(large => small.included_in != some(large.id)) { cents += small.price.units }
-    }
-  }
-
-  F64(cents) / F64(cycle)
-}
-
-// Tries every way to give the remaining jobs intervals that nest, however early that does them.
-fn least_cost_anyhow(work: Workload, intervals: List<Int>) -> F64 {
-  next = work.jobs.all.get(intervals.size) else return cost_at(work, intervals)
-  inside = work.jobs.inside(next).map(small => intervals[small.id])
-  var least = 1.0e18
-  for days in 1..=(next.limits.miles else panic("samples have miles")) {
-    is_nested = intervals.all(other => other % days == 0 or days % other == 0)
-    if is_nested and inside.all(other => other <= days) {
-      least = min(least, least_cost_anyhow(work, intervals + [days]))
-    }
-  }
-
-  least
 }
 
 test "when no package is discounted, it never pays to do a job below its highest rung" (

@@ -1,4 +1,5 @@
 // A checklist and a bill for each service.
+import ../bargains { bargain_on }
 import ../bill { Line }
 import ../costs { Service }
 import ../jobs { Job }
@@ -16,21 +17,25 @@ pub view ServiceCards(plan: Plan) {
         <ServiceCard service={service} visits={plan.ladder.cycle() / plan.ladder.base()}/>
       }
     </div>
-    for job in plan.ladder.workload.jobs.all { <Bargain plan={plan} job={job}/> }
+    for job in plan.ladder.workload.jobs.all { <BargainNote plan={plan} job={job}/> }
   </section>
 }
 
-// Every job waits for the highest rung that it can. That isn't always best for a package that costs
-// less than the jobs in it, so the mechanic is told when it would pay to do one sooner.
-view Bargain(plan: Plan, job: Job) {
-  jobs = plan.ladder.workload.jobs
-  service =
-    plan.services.first_where(it => it.bill.charged_inside(job, jobs) > job.price) else return
+view BargainNote(plan: Plan, job: Job) {
+  bargain = bargain_on(plan, job) else return
 
   <p class="alert warning bargain">
-    "{job.name} costs {words.price(job.price)}, but the {words.letter(service.rung)} service pays "
-    "{words.price(service.bill.charged_inside(job, jobs))} for jobs that it includes. Shorten its "
-    "limit to {words.days(service.interval)} to have it done in their place."
+    "{job.name} costs {words.price(job.price)}, but "
+    match bargain {
+      :sure(service, paid) => {
+        "the {words.letter(service.rung)} service pays {words.price(paid)} for jobs that it includes. "
+        "Shorten its limit to {words.days(service.interval)} to have it done in their place."
+      }
+      :possible(paid) => {
+        "it includes {words.price(paid)} of jobs that fall due sooner. "
+        "Shortening its limit may give a cheaper ladder."
+      }
+    }
   </p>
 }
 

@@ -36,3 +36,18 @@ test "a package that's cheaper than the jobs in it is pointed out" {
       + "to 73 days to have it done in their place.",
   ]
 }
+
+test "a package is pointed out even when it's already done at every visit" {
+  tab = open_with(sheet_of([
+    Job { id: 1, name: "Package", limits: Limits { months: 12 }, price: 310 },
+    Job { id: 2, name: "Oil", limits: Limits { miles: 7300 }, price: 300, included_in: 1 },
+    Job { id: 3, name: "Filter", limits: Limits { miles: 7300 }, price: 200, included_in: 1 },
+    Job { id: 4, name: "Brakes", limits: Limits { months: 12 }, price: 150 },
+  ]))
+
+  expect tab.texts(css(".service h3")) == ["A service"]
+  expect tab.texts(css(".bargain")) == [
+    "Package costs $310, but it includes $500 of jobs that fall due sooner. Shortening its limit "
+      + "may give a cheaper ladder.",
+  ]
+}
