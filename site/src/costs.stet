@@ -80,7 +80,7 @@ pub fn Year.over(days: Int, visits: Int, visit_cost: Money, total: Money, wasted
   Year { visits: visits_a_year, off_road, used: on_jobs - whole_wasted, wasted: whole_wasted }
 }
 
-fn dollars_a_year(spent: Money, days: Int) -> Int {
+pub fn dollars_a_year(spent: Money, days: Int) -> Int {
   (spent.units * days_a_year + days * 50) / (days * 100)
 }
 

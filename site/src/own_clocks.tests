@@ -88,3 +88,11 @@ test "visits that take over a century to repeat are averaged to within a hundred
   exact = F64(lived.visit_days.size * 365) / F64(lived.days)
   expect lived.days > 36_500 and (on_own_clocks(workload_of(list)).visits - exact).abs() < 0.01
 }
+
+test "the dearest jobs there can be don't overflow, even if their visits never repeat" {
+  list = List.filled_by(100, id => job(id, if id < 97 { 1 } else { 7201 + id }, 9_999_999))
+  found = on_own_clocks(workload_of(list, visit_cost: 9_999_999))
+
+  // There are 98 charges a day, and the last three jobs add $1,500,205.38 a year.
+  expect found.total == 98 * 365 * 9_999_999 + 1_500_205
+}

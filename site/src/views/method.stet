@@ -28,7 +28,8 @@ pub view Method() {
         <b>"With no ladder, "</b>
         "each job is done on the day that it falls due. Jobs that happen to meet still share a "
         "visit, and included jobs are still free. Yearly figures are long-run averages, to the "
-        "nearest dollar."
+        "nearest dollar. If the visits with no ladder take over a century to repeat, their first "
+        "century is used."
       </li>
     </ul>
   </details>
