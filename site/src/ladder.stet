@@ -90,17 +90,29 @@ pub fn Ladder.new(workload: Workload, rungs: Rungs) -> Ladder {
     interval: rungs.longest_within(need.deadline),
   })
 
-  prove every i, need in workload.needs {
-    need.deadline == need.limit or any large in placed {
-      large.job.includes(need.job) and large.interval == placed[i].interval
-    }
+  proof deadlines_give_highest_rungs(workload, rungs, placed)
+  Ladder { workload, rungs, placed }
+}
+
+proof fn deadlines_give_highest_rungs(workload: Workload, rungs: Rungs, placed: [Placed]) {
+  require placed.size == workload.needs.size
+  require every i, need in workload.needs {
+    placed[i].job == need.job
+      and placed[i].limit == need.limit
+      and placed[i].interval <= need.deadline
   }
 
-  prove every i, need in workload.needs {
+  require every i, need in workload.needs {
     every days in rungs.days { days <= placed[i].interval or days > need.deadline }
   }
 
-  Ladder { workload, rungs, placed }
+  claim each_is_on_its_highest_rung(placed, rungs)
+
+  prove every need in workload.needs {
+    need.deadline == need.limit or any large in placed {
+      large.job.includes(need.job) and large.interval <= need.deadline
+    }
+  }
 }
 
 pub fn Ladder.base(self) -> Interval { @rungs.base() }
