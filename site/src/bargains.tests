@@ -57,6 +57,28 @@ test "a package isn't advised where it would lose more at larger services than i
   expect bargain_on(plan, inner) == Bargain.sure(plan.services[0], 500)
 }
 
+// Jobs that are so dear that the ladder has to be 30, 60 and 360 days, with 6, 5 and 1 visits.
+fn three_rungs() -> List<Job> { [job(5, 60, 9000), job(6, 360, 9000)] }
+
+test "a package is advised only if it does better than break even over the whole ladder" {
+  // At $450, it saves $50 at six visits and loses $60 at five.
+  outer = job(4, 360, each(449.99, 450))
+  inside = [
+    job(1, 30, 300, included_in: 3),
+    job(2, 30, 200, included_in: 3),
+    job(3, 60, 390, included_in: 4),
+  ]
+  plan = plan_of(inside + [outer] + three_rungs())
+  expect (bargain_on(plan, outer) is some(:sure(_, _))) == (outer.price < 450)
+}
+
+test "a package is advised for the first service that pays more than it costs" {
+  package = job(3, 360, each(310, 450))
+  list = [job(1, 30, 300, included_in: 3), job(2, 60, 200, included_in: 3), package]
+  plan = plan_of(list + three_rungs())
+  expect bargain_on(plan, package) == Bargain.sure(plan.services[1], 500)
+}
+
 test "unless a package is pointed out, no nested schedule is cheaper" (
   drawn: [Drawn; 4],
   visit: Dollars,

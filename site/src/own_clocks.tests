@@ -73,7 +73,7 @@ test "the year with no ladder is what a bus pays that's driven day by day" (
     job(it.id, days, it.price, included_in: it.included_in)
   })
 
-  work = workload_of(list, visit_cost: Money.units(visit * 100))
+  work = workload_of(each(list, list.reversed()), visit_cost: Money.units(visit * 100))
   found = on_own_clocks(work)
   lived = live_through(list, work.bus.visit_cost)
   expect found.first_year == lived.visit_days.filter(day => day <= 365)
