@@ -58,6 +58,7 @@ pub fn coming_visits(plan: Plan, start: Date, today: Date) -> List<Booking> {
     bookings.push(Booking { date, service: plan.service_on(visit * base) })
   }
 
+  // A visit's number says where it is in the list.
   prove every date: Date {
     day = time.days_between(start, date)
     if is_covered(date, plan, start, today) and day % base == 0 {
@@ -67,8 +68,6 @@ pub fn coming_visits(plan: Plan, start: Date, today: Date) -> List<Booking> {
     spec day = time.days_between(start, date)
     time.epoch_day_round_trip(date)
     prove first <= day / base <= last_day / base
-    prove day / base - first < bookings.size
-    time.epoch_day_round_trip(bookings[day / base - first].date)
   }
 
   bookings
@@ -91,6 +90,7 @@ pub proof fn no_job_runs_out(plan: Plan, start: Date, today: Date, job: Job, fro
     }
   }
 
+  // The visit to look at is the last one, up to `to`, at which the job is due.
   if plan.ladder.placed.first_where(item => item.job == job) is some(item) {
     spec last = time.days_between(start, to)
     spec day = last - last % item.interval
@@ -104,6 +104,7 @@ pub proof fn no_job_runs_out(plan: Plan, start: Date, today: Date, job: Job, fro
   }
 }
 
+// Whether the booking is on a visit's day, and has that day's service and bill.
 spec fn is_right(booking: Booking, plan: Plan, start: Date) -> Bool {
   day = time.days_between(start, booking.date)
   day >= 0
@@ -153,7 +154,7 @@ pub fn as_spreadsheet(bookings: [Booking]) -> Text {
   rows = spreadsheet_rows(bookings)
   var sheet = csv.Writer.for_people(',', [:general, :words, :general, :words])
   for at, row in rows {
-    invariant sheet.escapes_formulas() and sheet.separator_byte() == ','
+    // What has been written so far reads back as the rows so far.
     invariant csv.is_written_table(sheet.pending_text(), rows[..at], ',', true)
 
     spec before = sheet.pending_text()

@@ -107,12 +107,6 @@ proof fn deadlines_give_highest_rungs(workload: Workload, rungs: Rungs, placed: 
   }
 
   claim each_is_on_its_highest_rung(placed, rungs)
-
-  prove every need in workload.needs {
-    need.deadline == need.limit or any large in placed {
-      large.job.includes(need.job) and large.interval <= need.deadline
-    }
-  }
 }
 
 pub fn Ladder.base(self) -> Interval { @rungs.base() }

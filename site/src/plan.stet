@@ -90,6 +90,8 @@ pub fn Plan.service_on(self, day: Size) -> Service {
   claim every other in @services { other.rung <= result.rung or day % other.interval != 0 }
 
   found = @services.last_where(service => day % service.interval == 0) else never
+
+  // The rungs that are due on this day, and on the service's first, are those up to its own.
   prove every days in @ladder.rungs.days { (day % days == 0) == (days <= found.interval) }
   prove every days in @ladder.rungs.days {
     (found.interval % days == 0) == (days <= found.interval)
