@@ -40,11 +40,17 @@ The brief left these open.
 
 - The bus comes in at every base interval, so the job with the soonest limit is done at each visit.
 - Each job waits for the highest rung that it can. If a package costs less than the jobs in it, doing
-  it sooner may be cheaper still. The page points that out, and doesn't move it by itself.
+  it sooner may be cheaper still. The page points that out, and doesn't move it by itself. It names
+  a shorter limit only where that's sure to save money.
+- A chosen base is used for as long as every job can wait for it. **Keep visits on one weekday**
+  allows whole weeks alone, unless a job can't wait a week.
+- The dates run from today, or from the start if that's later, for a year or one turn of the ladder,
+  whichever is longer. Paper and the spreadsheet have all of them.
 - A job is included directly in at most one other, which has to cost more than it does.
 - Life thrown away is a job's price times the share of its limit that was left. A larger job counts
   only what it adds to the jobs in it.
-- "With no ladder" does each job on the day that it's due. Jobs that meet still share a visit.
+- "With no ladder" does each job on the day that it's due. Jobs that meet still share a visit. If
+  the visits take over a century to repeat, they're averaged over the first, which is an estimate.
 - A year is 365 days. A limit over twenty years away counts as twenty, and a bus has at most 100 jobs.
 
 ## What's proved
@@ -54,31 +60,60 @@ For every bus and list of jobs, at the daily use that was entered:
 - A job's limit in days is the longest wait, up to twenty years, that stays within its miles, hours
   and months. Months are counted from whichever one is worst, with no leap days (`limits.stet`).
 - Every ladder has every job, at an interval that's within its limits and is a multiple of the base.
-  On no day is a job overdue, given that all were fresh on day 0 (`ladder.stet`).
+  On no day is a job overdue, given that all were fresh on day 0. Each job is on the highest rung
+  that it, and any job that includes it, can wait for (`ladder.stet`).
 - A visit's bill lists just the jobs that are due. When a large job is due, those that it includes
   are too, at any depth, and they're free. Other jobs cost their price, and the total is those prices
   plus one off-road cost (`bill.stet`).
-- No two jobs have the same id, and each costs more than any that it includes (`jobs.stet`).
+- No two jobs have the same id, and each costs more than any that it includes. Putting a job in the
+  list changes no other, and is refused only if a price is out of order or the list is full.
+  Removing one keeps the others, and those that it included stay inside whatever included it
+  (`jobs.stet`).
 - The plan's ladder is for the bus and the jobs on the sheet. A plan is refused only if there are no
   jobs, or one can't last a day (`plan.stet`).
+- The bases that can be chosen are just those that fit, and a chosen one is used if it does. Keeping
+  to one weekday makes the base and every job's interval whole weeks, if every job can wait a week
+  (`plan.stet`).
+- The plan has a service for each rung. The one that it gives for a visit's day is the largest that's
+  due, and has exactly that day's bill (`plan.stet`).
+- The dated visits are all of the ladder's visits in their span, in order, each with its day's bill.
+  In any stretch of those dates that a job couldn't wait out, a listed visit has that job
+  (`diary.stet`).
+- The spreadsheet reads back as a heading and a row for each visit that it's given, with the date,
+  the service, the total and every job's name (`diary.stet`).
 
-A proof says nothing about a call that panics, or about what a view draws.
+## Where the proofs stop
+
+- They say nothing about a call that panics. The guards that are left, such as those in the search
+  and the yearly sums, are checked at run time. So is a saved or opened bus, as it's read.
+- They begin at the sheet, and end at the values that the views are given. Reading the forms, saving
+  the sheet, finding today's date and all that's drawn or printed are only tested.
+- They take it that every job was done on the starting date, and that the same plan has been kept to
+  since. The page doesn't know what was really done, so a changed plan needs a new start.
 
 ## What's only tested
 
-- That the ladder is the cheapest. It's compared with every other nested ladder, on generated sets
-  of five jobs in which no package is discounted.
-- The yearly costs, the life thrown away and the comparison with no ladder, against sums done by
-  hand. The first two are also checked on generated jobs.
+- That the ladder is the cheapest on which each job waits for its highest rung, and that each visit
+  has a job. It's compared with every other such ladder, on generated sets of five jobs, with and
+  without discounted packages.
+- That no nested schedule at all is cheaper unless the page points out a package, on generated sets
+  of four jobs, and that a shorter limit which it names saves money, on sets of six.
+- The cost and the visits with no ladder. They're compared with a bus that's driven day by day, on
+  generated sets of five jobs, and have to equal the ladder's where the limits already make one.
+- The yearly costs, the life thrown away, the chart's bars and each service's count of visits, on
+  generated jobs and against sums done by hand. The life thrown away in a discounted package has
+  only a sum done by hand.
 - That the proofs' worst cases match the real calendar and any pattern of weekdays.
-- Which service is shown for each day, the dates, and the spreadsheet.
-- The page itself. Its tests read back the figures, drawings and bills of a small bus that was worked
-  out by hand, and try mistakes in the forms, Undo, files, two tabs at once and narrow screens.
+- The services' letters, and the spreadsheet's headings.
+- The page itself. Its tests read back the figures, drawings, bills, dates and spreadsheet of a small
+  bus that was worked out by hand, and try mistakes in the forms, Undo, files, printing, two tabs at
+  once and narrow screens.
 
 ## The code
 
 It's all in site/src. The rules go from `limits` and `jobs`, through `workload`, `ladder` and `bill`,
-to `costs`, `search` and `plan`. `garage` has the state, and views/ draws it.
+to `costs`, `search` and `plan`, and then `diary` and `bargains`. `garage` has the state, and views/
+draws it.
 
 The tables are extra/data_table, and the dialog, menu, toasts, tooltips, shortcuts, file button, icons
 and undo history are Stet's too. These parts were left out:
