@@ -80,7 +80,8 @@ For every bus and list of jobs, at the daily use that was entered:
   In any stretch of those dates that a job couldn't wait out, a listed visit has that job
   (`diary.stet`).
 - The spreadsheet reads back as a heading and a row for each visit that it's given, with the date,
-  the service, the total and every job's name (`diary.stet`).
+  the service, the total and every job's name. That's apart from the `'` that keeps a name from
+  running as a formula (`diary.stet`).
 
 ## Where the proofs stop
 
