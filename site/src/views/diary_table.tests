@@ -1,5 +1,5 @@
 import csv
-import test_tabs { BrowserTab, css }
+import test_tabs { BrowserTab, css, wait }
 import ../sheet { Sheet }
 import ../small_bus { open_with, small_sheet }
 
@@ -81,4 +81,10 @@ test "paper has all of the visits, and not just the page that's on the screen" {
   expect tab.count(css(".date")) == 53
   tab.set_printing(false)
   expect tab.texts(css(".date")) == ["Mon, Feb 14, 2028", "Mon, Feb 21, 2028", "Mon, Feb 28, 2028"]
+}
+
+test "a page that's left open overnight offers the new day as the start" {
+  tab = open_with(small_sheet())
+  wait(24h)
+  expect tab.value("Every job is done on") == "2027-03-02"
 }
