@@ -1,5 +1,6 @@
 import csv
-import test_tabs { BrowserTab, css, wait }
+import json
+import test_tabs { BrowserTab, css, open_blank_tab, wait }
 import ../sheet { Sheet }
 import ../small_bus { open_with, small_sheet }
 
@@ -87,4 +88,17 @@ test "a page that's left open overnight offers the new day as the start" {
   tab = open_with(small_sheet())
   wait(24h)
   expect tab.value("Every job is done on") == "2027-03-02"
+}
+
+test "however long it's been open, and wherever, the page shows what a fresh one would" {
+  tab = open_blank_tab()
+  tab.set_time_zone(each("UTC", "America/Los_Angeles", "Pacific/Auckland"))
+  tab.visit("/")
+  tab.store(:local, "garage-sheet", json.encode(Sheet { ..small_sheet(), base: 1 }))
+  tab.click("Set the dates")
+  wait(1h * each(2, 16, 24, 60) + 5m)
+
+  left_open = tab.texts(css("main"))
+  tab.reload()
+  expect left_open == tab.texts(css("main"))
 }
