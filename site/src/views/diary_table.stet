@@ -5,6 +5,7 @@ import icons { Icon }
 import locale
 import time { Date }
 import extra/data_table
+import ../calendar
 import ../costs { Service }
 import ../diary { Booking, as_spreadsheet, coming_visits }
 import ../garage
@@ -23,8 +24,6 @@ const columns: List<data_table.Column> = [
 ]
 
 pub view Diary(plan: Plan) {
-  var today = locale.local_date(Clock.now()) else time.date(Clock.now())
-
   <section class="panel diary" class.unset={garage.sheet.start is none}>
     <hgroup>
       <h2>"The coming visits"</h2>
@@ -33,9 +32,9 @@ pub view Diary(plan: Plan) {
         "it from another such day."
       </p>
     </hgroup>
-    <StartForm first={garage.sheet.start else @today}/>
+    <StartForm first={garage.sheet.start else calendar.today}/>
     if garage.sheet.start is some(start) {
-      <Bookings bookings={coming_visits(plan, start, @today)}/>
+      <Bookings bookings={coming_visits(plan, start, calendar.today)}/>
     }
   </section>
 }
