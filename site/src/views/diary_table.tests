@@ -1,8 +1,8 @@
 import csv
 import json
-import test_tabs { BrowserTab, css, open_blank_tab, wait }
+import test_tabs { BrowserTab, css, open_blank_tab, open_tab, wait }
 import ../sheet { Sheet }
-import ../small_bus { open_with, small_sheet }
+import ../small_bus { enter, open_with, small_sheet }
 
 with test_tabs
 
@@ -101,4 +101,37 @@ test "however long it's been open, and wherever, the page shows what a fresh one
   left_open = tab.texts(css("main"))
   tab.reload()
   expect left_open == tab.texts(css("main"))
+}
+
+// The small bus, so many days after its dates were set.
+fn open_after(days: Int) -> BrowserTab {
+  tab = open_with(small_sheet())
+  tab.click("Set the dates")
+  tab.close()
+  wait(24h * days)
+  open_tab("/")
+}
+
+test "a base that's chosen late can't put a job past its limit" {
+  // Major is due by day 303. On this base it's done on days 240 and 480, and it's now day 250.
+  tab = open_after(250)
+  expect tab.texts(css(".date"))[0] == "Sun, Dec 26, 2027"
+  enter(tab, "Base interval", "80")
+  expect tab.count(css(".date")) == 0
+}
+
+test "a lighter day's use doesn't give back the hours that have been run" {
+  // The oil has had 700 of its 800 hours. The new ladder would leave it for 400 more.
+  tab = open_after(70)
+  enter(tab, "Miles a day", "50")
+  enter(tab, "Engine hours a day", "5")
+  expect tab.count(css(".date")) == 0
+}
+
+test "a start that's long past isn't taken to mean that visits have been made since" {
+  // The brakes can wait 150 days, and the next visit that has them is on day 300.
+  tab = open_with(small_sheet())
+  tab.type("Every job is done on", "2026-08-01")
+  tab.click("Set the dates")
+  expect tab.count(css(".date")) == 0
 }
