@@ -40,6 +40,13 @@ pub data Placed { job: Job, limit: Days, interval: Interval }
 // Every job is fresh on day 0.
 pub fn Placed.is_done_on(self, day: Size) -> Bool { day % @interval == 0 }
 
+// The first day, counting this one, on which the job is done.
+pub fn Placed.first_visit_from(self, day: Size) -> Int {
+  claim result % @interval == 0 and day <= result < day + @interval
+
+  day.ceil_div(@interval) * @interval
+}
+
 pub type Ladder {
   pub readonly workload: Workload,
   pub readonly rungs: Rungs,

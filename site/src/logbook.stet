@@ -1,0 +1,84 @@
+// When each job was last done, going by the dates that the page has given. A ladder is only safe
+// for a bus that has had its earlier visits, so one that's changed after the start is checked here.
+import json { Json }
+import ./jobs { Job, Jobs }
+import ./ladder { Ladder, Placed }
+import ./limits { Days }
+
+// The job with this id was last done so many days after the start. `limit` is the shortest that it
+// has had since, as a lighter day's use doesn't give back the miles that have been run.
+pub data Entry { id: Size, done_on: Size, limit: Days }
+pub Entry is Json
+
+// It covers the visits before `day`. A job with no entry hasn't been done since the start.
+pub data Logbook { day: Size = 0, entries: List<Entry> = [] }
+pub Logbook is Json
+
+// Whether the job can be left until `day`, given when it was last done.
+spec fn is_in_time(logbook: Logbook, item: Placed, day: Int) -> Bool {
+  match logbook.entries.first_where(entry => entry.id == item.job.id) {
+    some(entry) => day - entry.done_on <= entry.limit and day - entry.done_on <= item.limit
+    none => day <= item.limit
+  }
+}
+
+// Whether each job's next visit on this ladder, from the logbook's day on, comes in time.
+pub spec fn are_all_in_time(logbook: Logbook, ladder: Ladder) -> Bool {
+  every item in ladder.placed {
+    is_in_time(logbook, item, item.first_visit_from(logbook.day))
+  }
+}
+
+fn Logbook.entry_for(self, item: Placed) -> Entry {
+  claim result.id == item.job.id
+  claim every day: Int {
+    is_in_time(self, item, day) == (day - result.done_on <= result.limit)
+  }
+
+  id = item.job.id
+  match @entries.first_where(entry => entry.id == id) {
+    some(entry) => Entry { ..entry, limit: min(entry.limit, item.limit) }
+    none => Entry { id, done_on: 0, limit: item.limit }
+  }
+}
+
+// A job that would be left for `wait` days, when it can only be left for `limit`.
+pub data Overrun { job: Job, wait: Int, limit: Days }
+
+// A job that this ladder would come to too late, if the bus kept to it from the logbook's day on.
+pub fn Logbook.overrun(self, ladder: Ladder) -> Overrun? {
+  claim (result is none) == are_all_in_time(self, ladder)
+  claim if result is some(overrun) { overrun.wait > overrun.limit }
+
+  for item in ladder.placed {
+    entry = @entry_for(item)
+    wait = item.first_visit_from(@day) - entry.done_on
+    if wait > entry.limit { return Overrun { job: item.job, wait, limit: entry.limit } }
+  }
+
+  none
+}
+
+// Goes on to `day`, with the visits that this ladder had dates for in between.
+pub fn Logbook.follow(edit self, ladder: Ladder, day: Size) {
+  require day > @day
+
+  had_dates = @overrun(ladder) is none
+  @entries = ladder.placed.map(item => {
+    last_visit = (day - 1) / item.interval * item.interval
+    if had_dates and last_visit >= @day {
+      Entry { id: item.job.id, done_on: last_visit, limit: item.limit }
+    } else {
+      @entry_for(item)
+    }
+  })
+
+  @day = day
+}
+
+// Goes on to `day` with no visits. It forgets a job that's gone, whose id another may take, and a
+// visit that hasn't come yet, which a clock that was wrong would leave.
+pub fn Logbook.skip_to(edit self, day: Size, jobs: Jobs) {
+  @entries.retain(entry => jobs.get(entry.id) is not none and entry.done_on < day)
+  @day = day
+}
