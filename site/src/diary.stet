@@ -5,10 +5,22 @@ import ./bill { bill_for }
 import ./costs { Service, days_a_year }
 import ./jobs { Job }
 import ./limits { is_within }
+import ./logbook { Logbook, Overrun, are_all_in_time }
 import ./plan { Plan }
 import ./words
 
 pub data Booking { date: Date, service: Service }
+
+pub type Dates = listed(List<Booking>) | held_back(Overrun)
+
+pub fn dates_for(plan: Plan, start: Date, logbook: Logbook, today: Date) -> Dates {
+  // There are dates just if they come to every job in time, given when it was last done.
+  claim (result is :listed(_)) == are_all_in_time(logbook, plan.ladder)
+  claim if result is :listed(bookings) { bookings == coming_visits(plan, start, today) }
+
+  if logbook.overrun(plan.ladder) is some(overrun) { return :held_back(overrun) }
+  :listed(coming_visits(plan, start, today))
+}
 
 // Whether the diary speaks for this date. It opens today or on `start`, whichever is later, and
 // runs for a year or one turn of the ladder, whichever is longer.
@@ -19,7 +31,7 @@ spec fn is_covered(date: Date, plan: Plan, start: Date, today: Date) -> Bool {
 
 // The visits from today on, for a year or one turn of the ladder, whichever is longer. The visit on
 // `start` is the largest service, since the ladder counts on every job being fresh then.
-pub fn coming_visits(plan: Plan, start: Date, today: Date) -> List<Booking> {
+fn coming_visits(plan: Plan, start: Date, today: Date) -> List<Booking> {
   // No visit is left out.
   claim every date: Date {
     if is_covered(date, plan, start, today)

@@ -1,12 +1,16 @@
-// Drives a bus through the page's dates while its plan keeps changing, and watches the odometer.
+// Drives a bus through its dates while its plan keeps changing, and watches the odometer.
 import csv
+import random
 import test_tabs { BrowserTab, open_tab, wait }
 import time { Date }
+import extra/undo
+import ./diary { as_spreadsheet, dates_for }
 import ./jobs { Job }
-import ./limits { Limits }
+import ./limits { Amount, Limits }
+import ./logging { brought_back, caught_up, start_over }
+import ./plan { plan_for }
+import ./sheet { Sheet }
 import ./small_bus { enter, open_with, sheet_of }
-
-with test_tabs
 
 const three_jobs: List<Job> = [
   Job { id: 1, name: "Oil", limits: Limits { miles: 1500 }, price: 50 },
@@ -51,7 +55,54 @@ table Route | miles: Int {
 }
 
 type Change = base(Base) | route(Route) | weekday | rename | undo
-data Step { days_before: Stretch, changes: [Change; 2] }
+data Step { days_before: Stretch, change: Change }
+
+const first_day = Date { year: 2027, month: 3, day: 1 }
+
+fn rows_for(sheet: Sheet, today: Date) -> List<List<Text>> {
+  :planned(plan) = plan_for(sheet) else panic("there's no plan")
+  match dates_for(plan, sheet.start else panic("there's no start"), sheet.logbook, today) {
+    :listed(bookings) => csv.rows(as_spreadsheet(bookings), ',')
+    :held_back(_) => []
+  }
+}
+
+test "whatever is changed, and whenever, no listed visit finds a job past its limit" (
+  started_ago: Stretch,
+  steps: [Step; 6],
+) {
+  var bus = Driven { date: first_day.plus_days(-started_ago) else panic("that's a date") }
+  var sheet = sheet_of(three_jobs), history = undo.History<Sheet>.new()
+  start_over(edit sheet, bus.date, first_day)
+  bus.drive(started_ago, [])
+
+  for step in steps {
+    visits = rows_for(sheet, bus.date)
+    bus.drive(step.days_before, visits)
+
+    // Time alone never takes the dates away.
+    sheet = caught_up(sheet, bus.date)
+    expect rows_for(sheet, bus.date).is_empty() == visits.is_empty()
+
+    var next = copy sheet
+    history.change(edit next, it => match step.change {
+      :base(days) => it.base = days
+      :route(route) => it.bus.usage.miles_a_day = Amount.units(route.miles * 100)
+      :weekday => it.prefers_weeks = not it.prefers_weeks
+      :rename => it.bus.name += "a"
+      :undo => {}
+    })
+
+    if step.change == :undo and history.undo(edit next) {
+      next = brought_back(next, sheet, bus.date)
+    }
+
+    sheet = next
+    bus.miles_a_day = sheet.bus.usage.miles_a_day.units / 100
+    var ahead = copy bus
+    ahead.drive(150, rows_for(sheet, bus.date))
+  }
+}
 
 fn make(change: Change, tab: BrowserTab) {
   match change {
@@ -63,30 +114,33 @@ fn make(change: Change, tab: BrowserTab) {
   }
 }
 
-test "whatever is changed, and whenever, no listed visit finds a job past its limit" (
-  started_ago: Stretch,
-  steps: [Step; 3],
-) {
+test "nor does one that the page lists" with test_tabs {
   set_time_limit(120s)
-  today = Date { year: 2027, month: 3, day: 1 }
-  var bus = Driven { date: today.plus_days(-started_ago) else panic("that's a date") }
+  var dice = random.new(each(0..10))
+  started_ago = dice.below(15)
+  var bus = Driven { date: first_day.plus_days(-started_ago) else panic("that's a date") }
   var tab = open_with(sheet_of(three_jobs))
   tab.type("Every job is done on", "{bus.date}")
   tab.click("Set the dates")
   bus.drive(started_ago, [])
 
-  for step in steps {
+  for _ in 0..3 {
     visits = listed_visits(tab)
-    bus.drive(step.days_before, visits)
+    days = dice.below(61)
+    bus.drive(days, visits)
     tab.close()
-    wait(24h * step.days_before)
+    wait(24h * days)
     tab = open_tab("/")
 
     // Time alone, or a new name, never takes the dates away.
     make(:rename, tab)
     expect listed_visits(tab).is_empty() == visits.is_empty()
 
-    for change in step.changes { make(change, tab) }
+    for _ in 0..2 {
+      changes = [Change.base(5 + dice.below(11)), :route(Route.all[dice.below(3)]), :weekday, :undo]
+      make(changes[dice.below(changes.size)], tab)
+    }
+
     bus.miles_a_day = tab.value("Miles a day").to_int() else panic("that's a number")
     var ahead = copy bus
     ahead.drive(150, listed_visits(tab))

@@ -3,10 +3,13 @@ import storage
 import time { Date }
 import extra/undo
 import widgets/toasts
+import ./calendar
 import ./draft { Draft }
 import ./entry { BusField }
 import ./examples { Example }
 import ./ladder { Interval }
+import ./logbook { Logbook }
+import ./logging { brought_back, caught_up, start_over }
 import ./plan { plan_for }
 import ./sheet { Sheet }
 
@@ -36,7 +39,7 @@ action offer_undo(news: Text) {
 // Another tab may have saved a change that this one hasn't heard of yet.
 fn newest_sheet() -> Sheet {
   @store.read_again()
-  @sheet
+  caught_up(@sheet, calendar.today)
 }
 
 fn save(next: Sheet) {
@@ -48,17 +51,17 @@ fn save(next: Sheet) {
 fn change<E>(make_change: fn(edit Sheet) fails E) fails E {
   var next = newest_sheet()
   @history.change(edit next, make_change)
-  save(next)
+  save(caught_up(next, calendar.today))
 }
 
 pub fn undo() {
   var next = newest_sheet()
-  if @history.undo(edit next) { save(next) }
+  if @history.undo(edit next) { save(brought_back(next, @sheet, calendar.today)) }
 }
 
 pub fn redo() {
   var next = newest_sheet()
-  if @history.redo(edit next) { save(next) }
+  if @history.redo(edit next) { save(brought_back(next, @sheet, calendar.today)) }
 }
 
 pub fn rename_bus(name: Str) { change(it => it.bus.name = name.trim()) }
@@ -83,11 +86,16 @@ pub fn prefer_weeks(is_preferred: Bool) {
   change(it => (it.prefers_weeks, it.base) = (is_preferred, none))
 }
 
-pub fn start_on(date: Date?) { change(it => it.start = date) }
+pub fn start_on(date: Date?) {
+  change(it => if it.start != date { start_over(edit it, date, calendar.today) })
+}
+
+// The mechanic says that the bus has had all of this plan's visits since the start.
+pub fn vouch_for_plan() { change(it => it.logbook = Logbook {}) }
 
 pub fn replace_sheet(next: Sheet, news: Str) {
   // With no change there's no step, and Undo would take back an earlier one.
-  if next == newest_sheet() { return }
+  if caught_up(next, calendar.today) == newest_sheet() { return }
   change(it => it = next)
   offer_undo(news)
 }

@@ -14,6 +14,11 @@ pub Entry is Json
 pub data Logbook { day: Size = 0, entries: List<Entry> = [] }
 pub Logbook is Json
 
+// For a bus that has had no visit from the start until `day`.
+pub fn Logbook.without_visits(ladder: Ladder, day: Size) -> Logbook {
+  Logbook { day, entries: ladder.placed.map(item => Logbook {}.entry_for(item)) }
+}
+
 // Whether the job can be left until `day`, given when it was last done.
 spec fn is_in_time(logbook: Logbook, item: Placed, day: Int) -> Bool {
   match logbook.entries.first_where(entry => entry.id == item.job.id) {
@@ -81,4 +86,14 @@ pub fn Logbook.follow(edit self, ladder: Ladder, day: Size) {
 pub fn Logbook.skip_to(edit self, day: Size, jobs: Jobs) {
   @entries.retain(entry => jobs.get(entry.id) is not none and entry.done_on < day)
   @day = day
+}
+
+// Takes any shorter limits that a `later` logbook has, but none of its visits.
+pub fn Logbook.take_limits(edit self, later: Logbook) {
+  for other in later.entries {
+    match @entries.find_where(entry => entry.id == other.id) {
+      some(i) => @entries[i].limit = min(@entries[i].limit, other.limit)
+      none => @entries.push(Entry { ..other, done_on: 0 })
+    }
+  }
 }

@@ -3,16 +3,18 @@ import json { Json }
 import time { Date }
 import ./jobs { Jobs }
 import ./ladder { Interval }
+import ./logbook { Logbook }
 import ./workload { Bus }
 
 // `base` is a base interval that was chosen in place of the cheapest, and `start` is the date of
-// the ladder's day 0.
+// the ladder's day 0. The `logbook` has what was done from then until the last change.
 pub data Sheet {
   bus: Bus,
   jobs: Jobs,
   prefers_weeks: Bool = false,
   base: Interval? = none,
   start: Date? = none,
+  logbook: Logbook = Logbook {},
 }
 
 pub Sheet is Json

@@ -1,9 +1,10 @@
 form { display: flex; flex-flow: row wrap; align-items: end; gap: 0.6rem; }
 form button { align-self: end; margin: 0; }
-.download { justify-self: start; }
+.download, .vouch { justify-self: start; }
+.held-back { overflow-wrap: anywhere; }
 
 @media print {
-  form, .download, .diary.unset { display: none; }
+  form, .download, .vouch, .diary.unset { display: none; }
 }
 
 .jobs { color: var(--muted-foreground); overflow-wrap: anywhere; }

@@ -7,9 +7,10 @@ import time { Date }
 import extra/data_table
 import ../calendar
 import ../costs { Service }
-import ../diary { Booking, as_spreadsheet, coming_visits }
+import ../diary { Booking, as_spreadsheet, dates_for }
 import ../garage
 import ../jobs { Money }
+import ../logbook { Overrun }
 import ../plan { Plan }
 import ../words
 
@@ -24,19 +25,35 @@ const columns: List<data_table.Column> = [
 ]
 
 pub view Diary(plan: Plan) {
-  <section class="panel diary" class.unset={garage.sheet.start is none}>
+  <section class="panel diary" tabindex="-1" class.unset={garage.sheet.start is none}>
     <hgroup>
       <h2>"The coming visits"</h2>
       <p>
-        "The ladder starts from a day when every job is done. If you change the plan later, start "
-        "it from another such day."
+        "The ladder starts from a day when every job is done, and counts on each visit that's "
+        "listed here being made."
       </p>
     </hgroup>
     <StartForm first={garage.sheet.start else calendar.today}/>
     if garage.sheet.start is some(start) {
-      <Bookings bookings={coming_visits(plan, start, calendar.today)}/>
+      match dates_for(plan, start, garage.sheet.logbook, calendar.today) {
+        :listed(bookings) => <Bookings bookings={bookings}/>
+        :held_back(overrun) => <HeldBack overrun={overrun} start={start}/>
+      }
     }
   </section>
+}
+
+view HeldBack(overrun: Overrun, start: Date) {
+  <p class="alert danger held-back" role="alert">
+    "There are no dates, since this plan would leave {overrun.job.name} for "
+    "{words.days(overrun.wait)}, and it can only wait {overrun.limit.with_commas()}. Go back to the "
+    "plan that the bus has kept to, or start again from a day when every job is done."
+  </p>
+  <p class="aside vouch">
+    "If the bus has had all of this plan's visits since {locale.date(start)}, and these figures "
+    "have been true all along, the dates are safe."
+  </p>
+  <button class="vouch" on.click={garage.vouch_for_plan()}>"It has kept to this plan"</button>
 }
 
 // The date waits for its button, since one that's half typed would be saved otherwise.

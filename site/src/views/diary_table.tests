@@ -1,8 +1,10 @@
 import csv
 import json
 import test_tabs { BrowserTab, css, open_blank_tab, open_tab, wait }
+import ../jobs { Job }
+import ../limits { Limits }
 import ../sheet { Sheet }
-import ../small_bus { enter, open_with, small_sheet }
+import ../small_bus { enter, open_with, sheet_of, small_sheet }
 
 with test_tabs
 
@@ -118,6 +120,91 @@ test "a base that's chosen late can't put a job past its limit" {
   expect tab.texts(css(".date"))[0] == "Sun, Dec 26, 2027"
   enter(tab, "Base interval", "80")
   expect tab.count(css(".date")) == 0
+  expect tab.has_text(css(".held-back"), "leave Major for 480 days, and it can only wait 303.")
+
+  // Neither a reload nor the same start again gets round it.
+  tab.reload()
+  tab.click("Set the dates")
+  expect tab.count(css(".date")) == 0
+}
+
+test "the dates come back with the plan that was kept to, or with a new start" {
+  tab = open_after(250)
+  enter(tab, "Base interval", "80")
+  tab.click(each("Undo", "Use the cheapest"))
+  expect tab.texts(css(".date"))[0] == "Sun, Dec 26, 2027"
+
+  enter(tab, "Base interval", "80")
+  tab.type("Every job is done on", "2027-11-08")
+  tab.click("Set the dates")
+  expect tab.texts(css(".date"))[..2] == ["Mon, Nov 8, 2027", "Thu, Jan 27, 2028"]
+}
+
+test "a change that leaves no job too long keeps its dates" {
+  tab = open_after(76)
+  enter(tab, "Base interval", "70")
+  expect tab.texts(css(".date"))[0] == "Mon, Jul 19, 2027"
+}
+
+test "a job that's added late isn't taken to have had the visits of one that was removed" {
+  tab = open_after(160)
+  tab.click("Change Brakes")
+  tab.click("Remove job")
+  tab.click("Undo")
+  expect tab.texts(css(".date"))[0] == "Tue, Oct 12, 2027"
+
+  tab.click("Redo")
+  tab.click("Add a job")
+  tab.type("Job name", "Belts")
+  tab.type("Miles", "15,000")
+  enter(tab, "Price", "300")
+  expect tab.has_text(css(".held-back"), "leave Belts for 300 days, and it can only wait 150.")
+}
+
+test "an Undo on a later day doesn't count the visits of the plan that it brings back" {
+  tab = open_with(sheet_of([Job { id: 1, name: "Wash", limits: Limits { miles: 200 }, price: 5 }]))
+  tab.click("Set the dates")
+  enter(tab, "Miles a day", "50")
+  wait(72h)
+  tab.click("Undo")
+  expect tab.has_text(css(".held-back"), "leave Wash for 4 days, and it can only wait 2.")
+}
+
+test "an Undo on a later day doesn't give back the miles of a heavier route" {
+  // Two days at 200 miles, and five at 100, would be 900.
+  tab = open_with(sheet_of([Job { id: 1, name: "Wash", limits: Limits { miles: 700 }, price: 5 }]))
+  tab.type("Every job is done on", each("2027-02-28", "2027-03-01"))
+  tab.click("Set the dates")
+  enter(tab, "Miles a day", "200")
+  wait(48h)
+  tab.click("Undo")
+  expect tab.has_text(css(".held-back"), "leave Wash for 7 days, and it can only wait 3.")
+}
+
+test "the days since a start that's past count at the use that was entered then" {
+  tab = open_with(small_sheet())
+  tab.type("Every job is done on", "2027-01-04")
+  tab.click("Set the dates")
+  enter(tab, "Miles a day", "50")
+  enter(tab, "Engine hours a day", "5")
+  expect tab.has_text(css(".held-back"), "leave Oil for 150 days, and it can only wait 80.")
+}
+
+test "a file keeps its dates as time passes, and keeps them held back too" {
+  tab = open_after(250)
+  base = each("75", "80")
+  enter(tab, "Base interval", base)
+  tab.click("Save this bus to a file")
+  file = tab.downloads()[0]
+  tab.close()
+  wait(24h * 100)
+
+  other = open_tab("/", browser: "office")
+  other.add_file(file.name, "application/json", file.body)
+  other.type(css("input[type=file]"), file.name)
+  other.click("Undo")
+  other.click("Redo")
+  expect other.count(css(".date")) == if base == "75" { 5 } else { 0 }
 }
 
 test "a lighter day's use doesn't give back the hours that have been run" {
@@ -134,4 +221,10 @@ test "a start that's long past isn't taken to mean that visits have been made si
   tab.type("Every job is done on", "2026-08-01")
   tab.click("Set the dates")
   expect tab.count(css(".date")) == 0
+
+  tab.click("It has kept to this plan")
+  tab.click("Undo")
+  tab.click("Redo")
+  tab.reload()
+  expect tab.texts(css(".date"))[0] == "Sun, Mar 14, 2027"
 }

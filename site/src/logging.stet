@@ -1,0 +1,43 @@
+// Keeps a sheet's logbook true as the days pass and its plan is changed.
+import time { Date }
+import ./logbook { Logbook }
+import ./plan { plan_for }
+import ./sheet { Sheet }
+
+// It's 0 until the start has passed.
+fn days_since_start(sheet: Sheet, today: Date) -> Size {
+  start = sheet.start else return 0
+  max(0, time.days_between(start, today))
+}
+
+// Adds the visits that have passed. This has to be done before the plan changes.
+pub fn caught_up(take sheet: Sheet, today: Date) -> Sheet {
+  day = days_since_start(sheet, today)
+  if day > sheet.logbook.day and plan_for(sheet) is :planned(plan) {
+    sheet.logbook.follow(plan.ladder, day)
+  }
+
+  sheet.logbook.skip_to(day, sheet.jobs)
+  sheet
+}
+
+// A start that's past says nothing of any visit since.
+pub fn start_over(edit sheet: Sheet, start: Date?, today: Date) {
+  sheet.start = start
+  day = days_since_start(sheet, today)
+  sheet.logbook = match plan_for(sheet) {
+    :planned(plan) => Logbook.without_visits(plan.ladder, day)
+    :blocked(_) => Logbook { day }
+  }
+}
+
+// Undo may bring back a sheet from an earlier day. The bus has kept to the `replaced` one since.
+pub fn brought_back(take sheet: Sheet, replaced: Sheet, today: Date) -> Sheet {
+  day = days_since_start(sheet, today)
+  if day > sheet.logbook.day {
+    sheet.logbook.take_limits(caught_up(replaced, today).logbook)
+  }
+
+  sheet.logbook.skip_to(day, sheet.jobs)
+  sheet
+}
