@@ -66,3 +66,11 @@ test "a saved bus that can't be read is owned up to" {
   tab.reload()
   expect tab.is_visible("The bus that was saved here can't be read, so this is an example.")
 }
+
+test "a file with a misspelled limit or link is refused, and not opened without it" {
+  tab = open_with(small_sheet())
+  name = each("hours", "included_in")
+  choose_file(tab, "odd.json", json.encode(small_sheet()).replace("\"{name}\"", "\"{name}s\""))
+  expect tab.is_visible("odd.json isn't a bus file from this page, so nothing has changed.")
+  expect figures(tab)[1] == "$3,163"
+}
