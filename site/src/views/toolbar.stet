@@ -58,12 +58,15 @@ action open_file(file: File) {
   queue if running
 
   text = (await Files.read_text(file)) else ""
-  if json.try_decode<Sheet>(text) is some(sheet) {
-    garage.replace_sheet(sheet, "Opened {Files.name(file)}.")
-  } else {
+
+  // A name that isn't known may be a misspelled limit, which mustn't be dropped.
+  sheet = json.decode_strict<Sheet>(text) catch _ {
     toasts.show(
       "{Files.name(file)} isn't a bus file from this page, so nothing has changed.",
       kind: :error,
     )
+    return
   }
+
+  garage.replace_sheet(sheet, "Opened {Files.name(file)}.")
 }

@@ -74,3 +74,12 @@ test "a file with a misspelled limit or link is refused, and not opened without 
   expect tab.is_visible("odd.json isn't a bus file from this page, so nothing has changed.")
   expect figures(tab)[1] == "$3,163"
 }
+
+test "a file from before there was a logbook still opens, with its dates" {
+  tab = open_tab("/")
+  text = `{"bus":{"name":"Old","usage":{"miles_a_day":100.00,"hours_a_day":10.00,"days_a_week":7},`
+    + `"visit_cost":100.00},"jobs":{"all":[{"id":1,"name":"Oil","limits":{"miles":7300},`
+    + `"price":200.00}]},"prefers_weeks":false,"start":"2026-03-01"}`
+  choose_file(tab, "old.json", each("", "\u{feff}") + text)
+  expect tab.texts(css(".date"))[..2] == ["Mon, Mar 1, 2027", "Thu, May 13, 2027"]
+}
