@@ -1,6 +1,8 @@
+import json
 import test_tabs { css, open_tab, role }
 import ../jobs { Job }
 import ../limits { Limits }
+import ../sheet { Sheet }
 import ../small_bus { enter, figures, open_with, sheet_of, small_sheet }
 
 with test_tabs
@@ -124,4 +126,27 @@ test "a form that was left open can't overwrite a job that has changed since" {
   expect first.is_visible("This job has changed elsewhere. Cancel, and look again.")
   expect not first.is_visible("Remove job")
   expect second.texts(css(".job .name"))[2] == "Oil and filter"
+}
+
+// Another tab has removed Brakes, and added a job that took its id.
+fn with_paint_for_brakes() -> Sheet {
+  paint = Job { id: 3, name: "Paint", limits: Limits { months: 6 }, price: 300 }
+  sheet_of(small_sheet().jobs.all[..2].list() + [paint])
+}
+
+test "a form that was left open can't put a job inside one that took its choice's id" {
+  tab = open_with(small_sheet())
+  tab.click("Change Oil")
+  tab.type("Included in", "Brakes")
+  tab.store(:local, "garage-sheet", json.encode(with_paint_for_brakes()))
+  tab.click("Save job")
+  expect tab.texts(css(".job small"))[1] == "9,000 mi or 800 h · in Major"
+}
+
+test "Remove job can't take a job that has the same id, before the page has heard of it" {
+  tab = open_with(small_sheet())
+  tab.click("Change Brakes")
+  tab.store(:local, "garage-sheet", json.encode(with_paint_for_brakes()), is_heard: false)
+  tab.click("Remove job")
+  expect tab.texts(css(".job .name")) == ["Major", "Oil", "Paint"]
 }
