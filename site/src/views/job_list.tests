@@ -150,3 +150,40 @@ test "Remove job can't take a job that has the same id, before the page has hear
   tab.click("Remove job")
   expect tab.texts(css(".job .name")) == ["Major", "Oil", "Paint"]
 }
+
+// The name of the job that this one is included in, in the saved sheet.
+fn larger_name(sheet: Sheet, name: Str) -> Text? {
+  job = try sheet.jobs.all.first_where(it => it.name == name)
+  sheet.jobs.around(job)?.name
+}
+
+test "whatever another tab has done, a form only acts on the jobs that it showed" {
+  tab = open_with(small_sheet())
+  tab.click("Change Oil")
+  tab.type("Included in", "Brakes")
+
+  // One job is repriced, or gives its id to another, or is removed.
+  id = each(1, 2, 3)
+  var elsewhere = small_sheet()
+  job = elsewhere.jobs.get(id) else panic("there's such a job")
+  match each("reprice", "replace", "remove") {
+    "reprice" => elsewhere.jobs.put(Job { ..job, price: job.price + 1 })
+    "replace" => elsewhere.jobs.put(Job { ..job, name: "Paint" })
+    else => elsewhere.jobs.remove(id)
+  }
+
+  tab.store(:local, "garage-sheet", json.encode(elsewhere), is_heard: each(true, false))
+  button = each("Save job", "Remove job")
+  if tab.is_visible(button) { tab.click(button) }
+
+  // It goes through if Oil is as it was, and Brakes is still there to be saved into.
+  saved = json.decode<Sheet>(tab.stored(:local, "garage-sheet") else panic("it was saved"))
+  is_oil_as_shown = elsewhere.jobs.get(2) == small_sheet().jobs.get(2)
+  if is_oil_as_shown and button == "Remove job" {
+    expect saved.jobs.all == elsewhere.jobs.all.filter(it => it.name != "Oil")
+  } else if is_oil_as_shown and elsewhere.jobs.all.any(it => it.name == "Brakes") {
+    expect larger_name(saved, "Oil") == "Brakes"
+  } else {
+    expect saved == elsewhere and tab.count(role(:dialog)) == 1
+  }
+}
