@@ -5,19 +5,21 @@ import ./jobs { Job, Jobs, Refusal, max_jobs }
 import ./limits { Limit, Limits, Meter }
 import ./words
 
-// `original` is the job as it was when the form opened, or none for a new one. `limits` has what
-// was typed for each meter, in the meters' order.
+// `original` is the job as it was when the form opened, or none for a new one, and `others` has
+// the rest as they were then. `limits` has what was typed for each meter, in the meters' order.
 pub data Draft {
   original: Job? = none,
+  others: List<Job> = [],
   name: Text = "",
   limits: List<Text> = ["", "", ""],
   price: Text = "",
   included_in: Size? = none,
 }
 
-pub fn Draft.of(job: Job) -> Draft {
+pub fn Draft.of(job: Job, jobs: Jobs) -> Draft {
   Draft {
     original: job,
+    others: jobs.all.filter(other => other.id != job.id),
     name: job.name,
     limits: Meter.all.map(meter => job.limits.on(meter).map(n => n.with_commas()) else ""),
     price: write_price(job.price),
@@ -47,11 +49,26 @@ pub fn Draft.save_to(self, edit jobs: Jobs) {
   jobs.put(@to_job(jobs)) catch Refusal(refusal) { fail explain(refusal) }
 }
 
-fn Draft.to_job(self, jobs: Jobs) -> Job {
+// Removes the job that it was made from.
+pub fn Draft.remove_from(self, edit jobs: Jobs) {
+  @refuse_if_outdated(jobs)
+  jobs.remove(@original?.id else panic("a new job has no Remove button"))
+}
+
+fn Draft.refuse_if_outdated(self, jobs: Jobs) {
   if @is_outdated(jobs) {
     fail Mistake { field: :name, advice: "This job has changed elsewhere. Cancel, and look again." }
   }
+}
 
+// Whether this id is still that of the job which the form offered under it.
+fn Draft.has_offered(self, id: Size, jobs: Jobs) -> Bool {
+  job = jobs.get(id) else return false
+  @others.any(other => other.id == id and other.name == job.name)
+}
+
+fn Draft.to_job(self, jobs: Jobs) -> Job {
+  @refuse_if_outdated(jobs)
   id = @original?.id else jobs.unused_id()
   name = unicode.trim(@name)
   if name.is_empty() {
@@ -75,8 +92,11 @@ fn Draft.to_job(self, jobs: Jobs) -> Job {
   limits = @readable_limits()
     else fail Mistake { field: :limit(:miles), advice: "Enter at least one limit." }
   price = read_price(@price) else fail Mistake { field: :price, advice: price_advice }
-  if @included_in is some(large) and jobs.get(large) is none {
-    fail Mistake { field: :included_in, advice: "That job has been removed. Choose again." }
+  if @included_in is some(large) and not @has_offered(large, jobs) {
+    fail Mistake {
+      field: :included_in,
+      advice: "That job has been removed or renamed. Choose again.",
+    }
   }
 
   Job { id, name, limits, price, included_in: @included_in }

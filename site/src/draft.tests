@@ -4,7 +4,7 @@ import ./examples { Example }
 test "a job that's opened and saved stays as it was" {
   before = each(Example.city, Example.school, Example.coach).sheet().jobs
   var jobs = copy before
-  for job in before.all { Draft.of(job).save_to(edit jobs) }
+  for job in before.all { Draft.of(job, before).save_to(edit jobs) }
   expect jobs == before
 }
 

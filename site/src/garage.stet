@@ -72,11 +72,9 @@ pub fn enter(field: BusField, typed: Str) {
 
 pub fn save_job(draft: Draft) { change(it => draft.save_to(edit it.jobs)) }
 
-pub fn remove_job(id: Size) {
-  job = @sheet.jobs.get(id) else return
-  news = "Removed {job.name}."
-  change(it => it.jobs.remove(id))
-  offer_undo(news)
+pub fn remove_job(draft: Draft) {
+  change(it => draft.remove_from(edit it.jobs))
+  offer_undo("Removed {draft.name}.")
 }
 
 // With none, the plan follows whichever base is cheapest.

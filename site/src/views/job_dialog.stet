@@ -11,23 +11,22 @@ pub view JobDialog(start: Draft, on.close) {
 
   live jobs = garage.sheet.jobs
   live title = if start.original is none { "Add a job" } else { "Change {start.name}" }
-  live others = @jobs.all.filter(job => some(job.id) != start.original?.id)
   live inside = start.original.map(job => @jobs.inside(job)) else []
 
   fn is_wrong(field: Field) -> Bool { @mistake is some(mistake) and mistake.field == field }
 
-  fn save() {
-    garage.save_job(@draft) catch found {
-      @mistake = found
-      Window.focus(id_of(found.field))
-      return
-    }
+  fn point_out(found: Mistake) {
+    @mistake = found
+    Window.focus(id_of(found.field))
+  }
 
+  fn save() {
+    garage.save_job(@draft) catch found { return point_out(found) }
     on.close()
   }
 
-  fn remove(id: Size) {
-    garage.remove_job(id)
+  fn remove() {
+    garage.remove_job(start) catch found { return point_out(found) }
     on.close()
   }
 
@@ -86,14 +85,14 @@ pub view JobDialog(start: Draft, on.close) {
         "Included in"
         <select id="job-included-in" aria-label="Included in" value={edit @draft.included_in}>
           <option value="">"No larger job"</option>
-          for job in @others { <option value={job.id}>{job.name}</option> }
+          for job in start.others { <option value={job.id}>{job.name}</option> }
         </select>
         <small>"When the larger job is done, this one is done with it and isn't charged."</small>
       </label>
       if @mistake is some(mistake) { <p class="alert danger" role="alert">{mistake.advice}</p> }
       <footer>
-        if start.original is some(job) and not start.is_outdated(@jobs) {
-          <button type="button" class="ghost danger remove" on.click={remove(job.id)}>
+        if start.original is not none and not start.is_outdated(@jobs) {
+          <button type="button" class="ghost danger remove" on.click={remove()}>
             "Remove job"
           </button>
         }

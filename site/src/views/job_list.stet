@@ -11,7 +11,7 @@ pub view JobList() {
   <section class="panel" tabindex="-1">
     <header>
       <h2>"The jobs"</h2>
-      <button class="primary small" on.click={@editing = Draft {}}>
+      <button class="primary small" on.click={@editing = Draft { others: garage.sheet.jobs.all }}>
         <Icon name={icons.plus}/>"Add a job"
       </button>
     </header>
@@ -20,7 +20,7 @@ pub view JobList() {
     } else {
       <ul>
         for job in garage.sheet.jobs.all {
-          <li><JobButton job={job} on.click={@editing = Draft.of(job)}/></li>
+          <li><JobButton job={job} on.click={@editing = Draft.of(job, garage.sheet.jobs)}/></li>
         }
       </ul>
     }

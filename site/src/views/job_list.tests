@@ -63,6 +63,16 @@ test "including a job in a larger one stops it being charged twice" {
   expect tab.is_visible("This price also covers: Oil, Brakes.")
 }
 
+test "a new job can be included in one that's there" {
+  tab = open_with(small_sheet())
+  tab.click("Add a job")
+  tab.type("Job name", "Pads")
+  tab.type("Months", "6")
+  tab.type("Included in", "Brakes")
+  enter(tab, "Price", "30")
+  expect tab.texts(css(".job small"))[3] == "6 mo · in Brakes"
+}
+
 test "a job can't be included in a cheaper one" {
   tab = open_with(small_sheet())
   tab.click("Change Major")
@@ -141,6 +151,7 @@ test "a form that was left open can't put a job inside one that took its choice'
   tab.store(:local, "garage-sheet", json.encode(with_paint_for_brakes()))
   tab.click("Save job")
   expect tab.texts(css(".job small"))[1] == "9,000 mi or 800 h · in Major"
+  expect tab.is_visible("That job has been removed or renamed. Choose again.")
 }
 
 test "Remove job can't take a job that has the same id, before the page has heard of it" {
