@@ -72,3 +72,11 @@ test "Undo can't erase another tab's change that hasn't been announced yet" {
   tab.click("Undo")
   expect tab.is_visible("No jobs yet")
 }
+
+test "a figure that has been typed but not entered isn't printed beside the old plan" {
+  tab = open_with(small_sheet())
+  tab.type("Miles a day", "987")
+  expect tab.screen().contains("987")
+  tab.set_printing(true)
+  expect figures(tab)[0] == "75 days" and not tab.screen().contains("987")
+}
