@@ -1,5 +1,6 @@
 import json
 import test_tabs { css, open_tab }
+import ../entry { BusField }
 import ../jobs { Job }
 import ../limits { Limits }
 import ../small_bus { enter, figures, open_with, sheet_of, small_sheet }
@@ -79,4 +80,15 @@ test "a figure that has been typed but not entered isn't printed beside the old 
   expect tab.screen().contains("987")
   tab.set_printing(true)
   expect figures(tab)[0] == "75 days" and not tab.screen().contains("987")
+}
+
+test "paper has the figures that the plan uses, whatever is half typed" {
+  tab = open_with(small_sheet())
+  tab.set_printing(true)
+  before = tab.screen()
+  tab.set_printing(false)
+
+  tab.type(BusField.all[each(0..4)].label, each("5", ""))
+  tab.set_printing(true)
+  expect tab.screen() == before
 }
