@@ -37,6 +37,7 @@ pub view Setting(
         value={@refused else current}
         on.change={finish(value)}
       />
+      <span class="on-paper">{current}</span>
       <span class="muted">{unit}</span>
     </span>
     if @refused is not none {
