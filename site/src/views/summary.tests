@@ -39,3 +39,9 @@ test "a ladder that costs more than it saves says so" {
   expect tab.texts(css(".summary dt")).last() == "Extra cost"
   expect figures(tab) == ["75 days", "$2,677", "$70", "$20"]
 }
+
+test "the days of the visits with no ladder can be read without a mouse" {
+  tab = open_with(small_sheet())
+  tab.press_in(css(".summary summary"), "enter")
+  expect tab.texts(css(".days dd"))[0] == "80, 150, 160, 240, 300, 303"
+}
