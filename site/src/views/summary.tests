@@ -1,4 +1,5 @@
 import test_tabs { css }
+import ../examples { Example }
 import ../sheet { Sheet }
 import ../small_bus { figures, open_with, small_sheet }
 import ../workload { Bus }
@@ -44,4 +45,19 @@ test "the days of the visits with no ladder can be read without a mouse" {
   tab = open_with(small_sheet())
   tab.press_in(css(".summary summary"), "enter")
   expect tab.texts(css(".days dd"))[0] == "80, 150, 160, 240, 300, 303"
+}
+
+test "whatever a stop's tooltip says, the keyboard can find out too" {
+  tab = open_with(each(Example.school.sheet(), Sheet { ..small_sheet(), base: 12 }))
+  if tab.count(css(".summary summary")) > 0 { tab.press_in(css(".summary summary"), "enter") }
+  lists = tab.texts(css(".days dd"))
+  for road in 0..2 {
+    stops = ".roads figure:nth-of-type({road + 1}) .stop"
+    tips = List.filled_by(tab.count(css(stops)), i => {
+      tab.attribute(css("{stops}:nth-of-type({i + 1})"), "data-tip") else panic("it has a tooltip")
+    })
+
+    brief = tips.map(tip => tip.replace("Day ", "").replace(":", "").replace(" service", ""))
+    expect lists.get(road) == brief.join(", ")
+  }
 }
