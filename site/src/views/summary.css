@@ -42,6 +42,16 @@ figcaption span + span { color: #b4b8bf; text-align: end; }
 .lettered { display: grid; place-items: center; width: 1.6rem; border-radius: 0.4rem; }
 .lettered b { display: block; color: var(--on-rung); font-size: 0.85rem; }
 
+.days { margin: 0; padding: 0; border: 0; font-size: 0.82rem; }
+.days summary { width: fit-content; padding: 0; color: #b4b8bf; font-size: inherit; font-weight: 400; }
+.days summary:focus-visible { outline: 2px solid var(--bus-yellow); }
+.days dl { display: block; margin: 0; }
+.days dt { margin-top: 0.4rem; }
+
+@media print {
+  .days:not([open]) { display: none; }
+}
+
 .figures { display: grid; grid-template-columns: repeat(4, 1fr); gap: 1rem 1.25rem; margin: 0; }
 dt, .note { color: #b4b8bf; font-size: 0.82rem; font-weight: 400; line-height: 1.3; }
 dd { margin: 0; }

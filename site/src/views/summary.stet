@@ -51,17 +51,20 @@ view Figure(name: Str, figure: Str, children: view(), ...div) {
   </div>
 }
 
+const own_clocks_name = "Each job on its own clock"
+const ladder_name = "On the ladder"
+
 // The first year as two roads, with a stop for each visit.
 view Roads(plan: Plan) {
   live ladder_days = plan.visit_days(days_a_year)
 
   <div class="roads">
-    <Road name="Each job on its own clock" visits={plan.own_clocks.first_year.size}>
+    <Road name={own_clocks_name} visits={plan.own_clocks.first_year.size}>
       for day in plan.own_clocks.first_year {
         <span class="stop" style.left="{percent_of_year(day)}%" data-tip="Day {day}"></span>
       }
     </Road>
-    <Road name="On the ladder" visits={@ladder_days.size}>
+    <Road name={ladder_name} visits={@ladder_days.size}>
       for day in @ladder_days {
         rung = plan.service_on(day).rung
         <span
@@ -74,7 +77,26 @@ view Roads(plan: Plan) {
         </span>
       }
     </Road>
+    <DayLists plan={plan} ladder_days={@ladder_days}/>
   </div>
+}
+
+// What the stops' tooltips say, for anyone who can't point at them.
+view DayLists(plan: Plan, ladder_days: List<Size>) {
+  live own_clocks = plan.own_clocks.first_year.map(day => "{day}")
+  live ladder = ladder_days.map(day => "{day} {words.letter(plan.service_on(day).rung)}")
+
+  <details class="days">
+    <summary>"The days of these visits"</summary>
+    <dl>
+      for (name, days) in [(own_clocks_name, @own_clocks), (ladder_name, @ladder)] key name {
+        <dt>{name}</dt>
+        <dd>
+          if days.is_empty() { "None" } else { {days.join(", ")} }
+        </dd>
+      }
+    </dl>
+  </details>
 }
 
 view Road(name: Str, visits: Int, children: view()) {

@@ -49,7 +49,7 @@ test "the days of the visits with no ladder can be read without a mouse" {
 
 test "whatever a stop's tooltip says, the keyboard can find out too" {
   tab = open_with(each(Example.school.sheet(), Sheet { ..small_sheet(), base: 12 }))
-  if tab.count(css(".summary summary")) > 0 { tab.press_in(css(".summary summary"), "enter") }
+  tab.press_in(css(".summary summary"), "enter")
   lists = tab.texts(css(".days dd"))
   for road in 0..2 {
     stops = ".roads figure:nth-of-type({road + 1}) .stop"
