@@ -90,3 +90,12 @@ test "paper has the figures that the plan uses, whatever is half typed" {
   tab.reload()
   expect tab.screen() == on_paper
 }
+
+test "a click that leaves a refused figure still lands" {
+  tab = open_with(small_sheet())
+  tab.type("Miles a day", "0")
+  tab.point_at("Add a job", 5.0, 5.0)
+  tab.pointer_down()
+  tab.pointer_up()
+  expect tab.is_visible("Save job")
+}
