@@ -99,3 +99,15 @@ test "a click that leaves a refused figure still lands" {
   tab.pointer_up()
   expect tab.is_visible("Save job")
 }
+
+test "advice neither comes nor goes as a field is left, so nothing moves under the mouse" {
+  tab = open_with(small_sheet())
+  field = each("Miles a day", "Off-road cost a visit", "Base interval")
+  before = tab.value(field)
+  for (typed, advice) in [("lots", 1), (before, 0), ("", 1)] {
+    tab.type(field, typed)
+    expect tab.count(css("small.danger")) == advice
+    tab.focus("Bus name")
+    expect tab.count(css("small.danger")) == advice and tab.value(field) == typed
+  }
+}
