@@ -111,3 +111,12 @@ test "advice neither comes nor goes as a field is left, so nothing moves under t
     expect tab.count(css("small.danger")) == advice and tab.value(field) == typed
   }
 }
+
+test "a figure that's typed key by key is kept whole, through text that would be refused" {
+  tab = open_with(small_sheet())
+  tab.type("Miles a day", "")
+  for key in ["1", ",", "2", "0", "0"] { tab.press(key) }
+  expect tab.value("Miles a day") == "1,200" and figures(tab)[0] == "75 days"
+  tab.press("enter")
+  expect tab.value("Miles a day") == "1200" and figures(tab)[0] == "6 days"
+}

@@ -8,22 +8,24 @@ pub view Setting(
   accepts: fn(Text) -> Bool,
   on.enter: Text,
 ) {
-  var refused: Text? = none
+  var typed: Text? = none
+  var is_refused = false
 
-  // An Undo or another bus replaces what was refused.
-  task forget_refusal {
+  // An Undo or another bus replaces what was typed.
+  task forget_typing {
     restart on current
 
-    @refused = none
+    (@typed, @is_refused) = (none, false)
   }
 
-  fn finish(typed: Str) {
-    if accepts(typed) {
-      @refused = none
-      on.enter(typed)
-    } else {
-      @refused = typed
-    }
+  // Advice that waited for the field to be left would move whatever was being clicked.
+  fn judge(text: Str) { (@typed, @is_refused) = (text, not accepts(text)) }
+
+  fn finish(text: Str) {
+    judge(text)
+    if @is_refused { return }
+    @typed = none
+    on.enter(text)
   }
 
   <label>
@@ -33,14 +35,15 @@ pub view Setting(
         inputmode="decimal"
         autocomplete="off"
         aria-label={label}
-        aria-invalid={@refused is not none}
-        value={@refused else current}
+        aria-invalid={@is_refused}
+        value={@typed else current}
+        on.input={judge(value)}
         on.change={finish(value)}
       />
       <span class="on-paper">{current}</span>
       <span class="muted">{unit}</span>
     </span>
-    if @refused is not none {
+    if @is_refused {
       <small class="danger" role="alert">"{advice} The plan still uses {current}."</small>
     }
   </label>
