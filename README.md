@@ -12,6 +12,23 @@ only been tried in Chromium.
     stet test           # runs the tests, some of them in Chromium
     stet release        # writes the site to site/dist
 
+## Questions for the owner
+
+1. **Must each interval be a multiple of the one below?** The spec only asks for multiples of the
+   base. Nesting gives a few lettered services, and can cost more. Jobs of $100, $600 and $900, due
+   at 30, 60 and 90 days with $100 visits, cost $11,558 a year nested and $9,733 at their limits,
+   in the same visits. The three examples would save 1% or 2%.
+2. **Should the page move a discounted package by itself?** It only points one out. A $310 package
+   that's due yearly, around two $300 jobs due every 73 days, costs $1,160 a year more than doing it
+   every time. Taking the advice means entering a limit that isn't the manual's.
+3. **Should New bus and Open ask first, or keep the old bus?** They replace the only copy, and Undo
+   can't bring it back after a reload. A job's form that isn't saved is lost at a reload too.
+4. **Should a late change get a catch-up visit?** Its dates are held back if a job would overrun,
+   which may leave only a full service as the way to the new plan. A visit off the ladder would be
+   cheaper, but its interval wouldn't be a multiple of the base.
+5. **Should paper have the whole of a long ladder's drawing?** It has the part that's on the screen,
+   of up to 72 visits, and says which days those are. The whole could be 7,300.
+
 ## Using it
 
 1. Change the example, or choose **New bus**. Enter a busy day's use, and what it costs to take the
@@ -24,7 +41,8 @@ only been tried in Chromium.
    to print or download.
 
 The bus is kept in the browser, and can be saved to a file. Undo takes back the last 100 changes,
-until the page is reloaded or another tab changes the bus.
+until the page is reloaded or another tab changes the bus. A file with a name that the page doesn't
+know, such as a misspelled limit, is refused.
 
 ## The rules
 
@@ -46,6 +64,10 @@ The brief left these open.
   allows whole weeks alone, unless a job can't wait a week.
 - The dates run from today, or from the start if that's later, for a year or one turn of the ladder,
   whichever is longer. Paper and the spreadsheet have all of them.
+- Each listed visit is taken to have been made once its day is over. If the plan is then changed, or
+  the start is already past, and a job's next visit would be too late, the page names the job and
+  gives no dates. A job that's added counts from the start, and until it's next done, a job keeps the
+  shortest limit that it has had. **It has kept to this plan** overrules all that.
 - A job is included directly in at most one other, which has to cost more than it does.
 - Life thrown away is a job's price times the share of its limit that was left. A larger job counts
   only what it adds to the jobs in it.
@@ -79,6 +101,8 @@ For every bus and list of jobs, at the daily use that was entered:
 - The dated visits are all of the ladder's visits in their span, in order, each with its day's bill.
   In any stretch of those dates that a job couldn't wait out, a listed visit has that job
   (`diary.stet`).
+- There are dates just when every job's next visit comes within its limit of the day that the
+  logbook has for it (`logbook.stet`, `diary.stet`). Keeping the logbook true is only tested.
 - The spreadsheet reads back as a heading and a row for each visit that it's given, with the date,
   the service, the total and every job's name. That's apart from the `'` that keeps a name from
   running as a formula (`diary.stet`).
@@ -89,8 +113,8 @@ For every bus and list of jobs, at the daily use that was entered:
   and the yearly sums, are checked at run time. So is a saved or opened bus, as it's read.
 - They begin at the sheet, and end at the values that the views are given. Reading the forms, saving
   the sheet, finding today's date and all that's drawn or printed are only tested.
-- They take it that every job was done on the starting date, and that the same plan has been kept to
-  since. The page doesn't know what was really done, so a changed plan needs a new start.
+- They take it that every job was done on the starting date, and at each visit that was listed. The
+  page doesn't know what was really done, or of a change to a plan that was saved with no logbook.
 
 ## What's only tested
 
@@ -99,22 +123,25 @@ For every bus and list of jobs, at the daily use that was entered:
   without discounted packages.
 - That no nested schedule at all is cheaper unless the page points out a package, on generated sets
   of four jobs, and that a shorter limit which it names saves money, on sets of six.
+- That no listed visit finds a job past its limit as the plan changes. A bus with three jobs is
+  driven through its dates, with generated starts, waits, bases, daily miles and Undos.
 - The cost and the visits with no ladder. They're compared with a bus that's driven day by day, on
   generated sets of five jobs, and have to equal the ladder's where the limits already make one.
 - The yearly costs, the life thrown away, the chart's bars and each service's count of visits, on
   generated jobs and against sums done by hand. The life thrown away in a discounted package has
   only a sum done by hand.
 - That the proofs' worst cases match the real calendar and any pattern of weekdays.
-- The services' letters, and the spreadsheet's headings.
+- The services' letters, the spreadsheet's headings, and which job is named when there's no ladder
+  or there are no dates.
 - The page itself. Its tests read back the figures, drawings, bills, dates and spreadsheet of a small
   bus that was worked out by hand, and try mistakes in the forms, Undo, files, printing, two tabs at
-  once and narrow screens.
+  once, a page that's left open for days and narrow screens.
 
 ## The code
 
 It's all in site/src. The rules go from `limits` and `jobs`, through `workload`, `ladder` and `bill`,
-to `costs`, `search` and `plan`, and then `diary` and `bargains`. `garage` has the state, and views/
-draws it.
+to `costs`, `search` and `plan`, and then `diary` and `bargains`. `logbook` has when each job was last
+done, and `logging` keeps it up. `garage` and `calendar` have the state, and views/ draws it.
 
 The tables are extra/data_table, and the dialog, menu, toasts, tooltips, shortcuts, file button, icons
 and undo history are Stet's too. These parts were left out:
