@@ -41,8 +41,8 @@ only been tried in Chromium.
    to print or download.
 
 The bus is kept in the browser, and can be saved to a file. Undo takes back the last 100 changes,
-until the page is reloaded or another tab changes the bus. A file with a name that the page doesn't
-know, such as a misspelled limit, is refused.
+until the page is reloaded or another tab changes the bus. A file with an entry that the page
+doesn't know, such as a misspelled limit, is refused.
 
 ## The rules
 
@@ -66,8 +66,8 @@ The brief left these open.
   whichever is longer. Paper and the spreadsheet have all of them.
 - Each listed visit is taken to have been made once its day is over. If the plan is then changed, or
   the start is already past, and a job's next visit would be too late, the page names the job and
-  gives no dates. A job that's added counts from the start, and until it's next done, a job keeps the
-  shortest limit that it has had. **It has kept to this plan** overrules all that.
+  gives no dates. A job that's added counts from the start, and until it's next done, a job keeps
+  the shortest limit that it has had. **It has kept to this plan** overrules all that.
 - A job is included directly in at most one other, which has to cost more than it does.
 - Life thrown away is a job's price times the share of its limit that was left. A larger job counts
   only what it adds to the jobs in it.

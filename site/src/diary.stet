@@ -85,9 +85,8 @@ fn coming_visits(plan: Plan, start: Date, today: Date) -> List<Booking> {
   bookings
 }
 
-// A mechanic who goes by the diary alone lets no job run past a limit. Take any stretch of its
-// dates that a job couldn't wait out, even if it were done the day before. A visit in that stretch
-// has it.
+// Take any stretch of the diary's dates that a job couldn't wait out, even if it were done the day
+// before. A visit in that stretch has it. A wait that began before today is left to `dates_for`.
 pub proof fn no_job_runs_out(plan: Plan, start: Date, today: Date, job: Job, from: Date, to: Date) {
   require plan.ladder.workload.jobs.all.has(job)
   require is_covered(from, plan, start, today) and is_covered(to, plan, start, today)
