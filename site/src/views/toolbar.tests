@@ -83,3 +83,14 @@ test "a file from before there was a logbook still opens, with its dates" {
   choose_file(tab, "old.json", each("", "\u{feff}") + text)
   expect tab.texts(css(".date"))[..2] == ["Mon, Mar 1, 2027", "Thu, May 13, 2027"]
 }
+
+test "New bus asks first, and Cancel keeps the bus" {
+  tab = open_with(small_sheet())
+  start(tab, "Start with no jobs")
+  expect tab.texts(css("dialog h2")) == ["Replace Bus 9?"] and tab.is_focused("Cancel")
+  tab.click("Cancel")
+  expect tab.count(css("dialog")) == 0 and tab.is_disabled("Undo")
+
+  tab.reload()
+  expect tab.value("Bus name") == "Bus 9" and figures(tab)[..2] == ["75 days", "$3,163"]
+}
