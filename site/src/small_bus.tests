@@ -54,3 +54,13 @@ pub fn enter(tab: BrowserTab, field: Str, text: Str) {
   tab.type(field, text)
   tab.press("enter")
 }
+
+pub fn choose_file(tab: BrowserTab, name: Str, text: Str) {
+  tab.add_file(name, "application/json", text.bytes)
+  tab.type(css("input[type=file]"), name)
+}
+
+pub fn choose_new_bus(tab: BrowserTab, item: Str) {
+  tab.click("New bus")
+  tab.click(item)
+}

@@ -1,25 +1,15 @@
 import json
-import test_tabs { BrowserTab, css, open_tab }
-import ../small_bus { enter, figures, open_with, small_sheet }
+import test_tabs { css, open_tab }
+import ../small_bus { choose_file, choose_new_bus, enter, figures, open_with, small_sheet }
 
 with test_tabs
 
-fn choose_file(tab: BrowserTab, name: Str, text: Str) {
-  tab.add_file(name, "application/json", text.bytes)
-  tab.type(css("input[type=file]"), name)
-}
-
-fn start(tab: BrowserTab, item: Str) {
-  tab.click("New bus")
-  tab.click(item)
-}
-
 test "a new bus replaces the old one, which can be brought back" {
   tab = open_with(small_sheet())
-  start(tab, "Example: School bus")
+  choose_new_bus(tab, "Example: School bus")
   expect figures(tab)[0] == "45 days"
-  start(tab, "Start with no jobs")
-  start(tab, "Start with no jobs")
+  choose_new_bus(tab, "Start with no jobs")
+  choose_new_bus(tab, "Start with no jobs")
   expect tab.is_visible("No jobs yet")
 
   tab.click("Undo that")
@@ -86,7 +76,7 @@ test "a file from before there was a logbook still opens, with its dates" {
 
 test "New bus asks first, and Cancel keeps the bus" {
   tab = open_with(small_sheet())
-  start(tab, "Start with no jobs")
+  choose_new_bus(tab, "Start with no jobs")
   expect tab.texts(css("dialog h2")) == ["Replace Bus 9?"] and tab.is_focused("Cancel")
   tab.click("Cancel")
   expect tab.count(css("dialog")) == 0 and tab.is_disabled("Undo")
