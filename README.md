@@ -21,12 +21,10 @@ only been tried in Chromium.
 2. **Should the page move a discounted package by itself?** It only points one out. A $310 package
    that's due yearly, around two $300 jobs due every 73 days, costs $1,160 a year more than doing it
    every time. Taking the advice means entering a limit that isn't the manual's.
-3. **Should New bus and Open ask first, or keep the old bus?** They replace the only copy, and Undo
-   can't bring it back after a reload. A job's form that isn't saved is lost at a reload too.
-4. **Should a late change get a catch-up visit?** Its dates are held back if a job would overrun,
+3. **Should a late change get a catch-up visit?** Its dates are held back if a job would overrun,
    which may leave only a full service as the way to the new plan. A visit off the ladder would be
    cheaper, but its interval wouldn't be a multiple of the base.
-5. **Should paper have the whole of a long ladder's drawing?** It has the part that's on the screen,
+4. **Should paper have the whole of a long ladder's drawing?** It has the part that's on the screen,
    of up to 72 visits, and says which days those are. The whole could be 7,300.
 
 ## Using it
@@ -43,6 +41,10 @@ only been tried in Chromium.
 The bus is kept in the browser, and can be saved to a file. Undo takes back the last 100 changes,
 until the page is reloaded or another tab changes the bus. A file with an entry that the page
 doesn't know, such as a misspelled limit, is refused.
+
+**New bus** and **Open** ask before they replace a bus, and offer to save it to a file first, with
+any change that another tab has made meanwhile. They don't ask if the bus is exactly an example, the
+blank bus or the one that's coming in. A job's form that isn't saved may be lost at a reload.
 
 ## The rules
 
@@ -106,6 +108,10 @@ For every bus and list of jobs, at the daily use that was entered:
 - The spreadsheet reads back as a heading and a row for each visit that it's given, with the date,
   the service, the total and every job's name. That's apart from the `'` that keeps a name from
   running as a formula (`diary.stet`).
+- New bus and Open only replace a bus if the page found no work to lose, or the answer was
+  **Replace it**, or it was **Save it first** and the download has been started (`app.stet`).
+  Deciding whether there's work to lose, the question's buttons and what's in the file are only
+  tested.
 
 ## Where the proofs stop
 
@@ -133,6 +139,8 @@ For every bus and list of jobs, at the daily use that was entered:
 - That the proofs' worst cases match the real calendar and any pattern of weekdays.
 - The services' letters, the spreadsheet's headings, and which job is named when there's no ladder
   or there are no dates.
+- That New bus and Open ask just when there's work to lose, and that each answer does what it says,
+  on generated choices of a bus, an edit, what comes in and the answer.
 - The page itself. Its tests read back the figures, drawings, bills, dates and spreadsheet of a small
   bus that was worked out by hand, and try mistakes in the forms, Undo, files, printing, two tabs at
   once, a page that's left open for days and narrow screens.

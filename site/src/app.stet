@@ -10,9 +10,17 @@ import ./views/ladder_drawing { LadderDrawing }
 import ./views/life_table { LifeTable }
 import ./views/method { Method }
 import ./views/obstacle { NoLadder }
+import ./views/replace_bus { ReplaceQuestion, ask }
 import ./views/service_cards { ServiceCards }
 import ./views/summary { Summary }
 import ./views/toolbar { Toolbar }
+
+// Nothing on the page replaces a bus that has work to lose, unless the mechanic has said so.
+claim before garage.replace_sheet(next, _) {
+  garage.would_lose_work(next) returned false
+    or ask() returned :replace
+    or (ask() returned :save_first and garage.save_file() returned _)
+}
 
 type Shortcut = undo | redo
 
@@ -67,6 +75,7 @@ view Page() {
         </div>
       }
     </main>
+    <ReplaceQuestion/>
     <toasts.ToastList/>
     <tooltips.Tooltips/>
   </div>

@@ -23,6 +23,11 @@ pub fn blank_sheet() -> Sheet {
   sheet_of(Bus { name: "My bus", usage, visit_cost: 300 }, [])
 }
 
+// Whether New bus could make this very sheet again.
+pub fn is_ready_made(sheet: Sheet) -> Bool {
+  sheet == blank_sheet() or Example.all.any(example => sheet == example.sheet())
+}
+
 fn job(id: Size, name: Str, price: Price, limits: Limits, inside: Size? = none) -> Job {
   Job { id, name, limits, price, included_in: inside }
 }

@@ -1,4 +1,6 @@
 // The page's state, which is one sheet that's saved in the browser.
+import browser
+import json
 import storage
 import time { Date }
 import extra/undo
@@ -6,12 +8,13 @@ import widgets/toasts
 import ./calendar
 import ./draft { Draft }
 import ./entry { BusField }
-import ./examples { Example }
+import ./examples { Example, is_ready_made }
 import ./ladder { Interval }
 import ./logbook { Logbook }
 import ./logging { brought_back, caught_up, start_over }
 import ./plan { plan_for }
 import ./sheet { Sheet }
+import ./words
 
 var history = undo.History<Sheet>.new(max_steps: 100)
 
@@ -90,6 +93,18 @@ pub fn start_on(date: Date?) {
 
 // The mechanic says that the bus has had all of this plan's visits since the start.
 pub fn vouch_for_plan() { change(it => it.logbook = Logbook {}) }
+
+// It has any change from another tab, even one that this tab hasn't heard of yet.
+pub fn save_file() {
+  @store.read_again()
+  Files.download(File([json.encode(@sheet)], "{words.file_stem(@sheet.bus.name)}.json"))
+}
+
+// Whether anything that the mechanic has entered would go if `next` took this sheet's place.
+pub fn would_lose_work(next: Sheet) -> Bool {
+  newest = newest_sheet()
+  not is_ready_made(newest) and newest != caught_up(next, calendar.today)
+}
 
 pub fn replace_sheet(next: Sheet, news: Str) {
   // With no change there's no step, and Undo would take back an earlier one.

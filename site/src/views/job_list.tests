@@ -131,6 +131,7 @@ test "a form that was left open can't overwrite a job that has changed since" {
   second = open_tab("/")
   second.click("New bus")
   second.click("Example: School bus")
+  second.click("Replace it")
 
   first.click("Save job")
   expect first.is_visible("This job has changed elsewhere. Cancel, and look again.")

@@ -1,11 +1,11 @@
 import json
-import test_tabs { BrowserTab, css }
+import test_tabs { BrowserTab, css, open_tab, wait }
 import time { Date }
 import ../examples { Example, blank_sheet }
 import ../jobs { Job }
 import ../limits { Limits }
 import ../sheet { Sheet }
-import ../small_bus { choose_file, choose_new_bus, open_with, small_sheet }
+import ../small_bus { choose_file, choose_new_bus, enter, open_with, small_sheet }
 
 with test_tabs
 
@@ -109,4 +109,53 @@ test "a bus is only lost by an answer, and there's only a question if there's wo
 test "any one difference from an example, or from the bus that's coming in, is asked about" {
   source = each(Source.example(:city), Source.file)
   try_replacing(source, Edit.all[each(0..9)], source, :cancel)
+}
+
+test "Save it first saves what another tab has changed since the question was asked" {
+  tab = open_with(small_sheet())
+  bring_in(tab, :blank)
+  changed = edited(small_sheet(), :name)
+  tab.store(:local, "garage-sheet", json.encode(changed), is_heard: each(true, false))
+  tab.click("Save it first")
+  file = tab.downloads()[0]
+  expect file.name == "old-yellow.json" and file.text() == json.encode(changed)
+  expect kept(tab) == blank_sheet()
+}
+
+test "the question follows the name that another tab gives the bus" {
+  first = open_with(small_sheet())
+  bring_in(first, :blank)
+  enter(open_tab("/"), "Bus name", "")
+  expect first.texts(css("dialog h2")) == ["Replace this bus?"]
+}
+
+test "another tab's work on an example is asked about, even before it has been announced" {
+  tab = open_tab("/")
+  changed = edited(Example.city.sheet(), :name)
+  tab.store(:local, "garage-sheet", json.encode(changed), is_heard: false)
+  bring_in(tab, :blank)
+  expect tab.texts(css("dialog h2")) == ["Replace Old Yellow?"] and kept(tab) == changed
+}
+
+test "a bus's own file opens with no question, however many visits have passed" {
+  mine = edited(small_sheet(), :start)
+  open_with(mine).close()
+  wait(24h * 100)
+
+  // This change and its Undo bring the stored logbook up to today.
+  tab = open_tab("/")
+  enter(tab, "Bus name", "Old Yellow")
+  tab.click("Undo")
+  expect kept(tab) != mine
+  choose_file(tab, "bus-9.json", json.encode(mine))
+  expect tab.count(css("dialog")) == 0 and tab.is_disabled("Undo")
+}
+
+test "the question fits a phone, with the longest name" {
+  var sheet = small_sheet()
+  sheet.bus.name = "W".repeat(60)
+  tab = open_with(sheet)
+  tab.resize(320, 600)
+  bring_in(tab, :blank)
+  expect not tab.overflows_horizontally(css("dialog"))
 }

@@ -1,4 +1,3 @@
-import browser
 import icons { Icon }
 import json
 import uploads
@@ -7,7 +6,7 @@ import widgets/toasts
 import ../examples { Example, blank_sheet }
 import ../garage
 import ../sheet { Sheet }
-import ../words
+import ./replace_bus
 
 pub view Toolbar() {
   <div class="row toolbar">
@@ -27,17 +26,17 @@ pub view Toolbar() {
     >
       <Icon name={icons.folder_open}/>
     </uploads.FileButton>
-    <IconButton label="Save this bus to a file" on.click={save_file()}>
+    <IconButton label="Save this bus to a file" on.click={garage.save_file()}>
       <Icon name={icons.save}/>
     </IconButton>
     <IconButton label="Print" on.click={Window.print()}><Icon name={icons.printer}/></IconButton>
     <menus.Menu class="new-bus">
       view label() { <Icon name={icons.bus}/>"New bus" }
-      <menus.MenuItem on.click={garage.replace_sheet(blank_sheet(), "Started a new bus.")}>
+      <menus.MenuItem on.click={replace_bus.switch_to(blank_sheet(), "Started a new bus.")}>
         "Start with no jobs"
       </menus.MenuItem>
       for example in Example.all {
-        <menus.MenuItem on.click={garage.replace_sheet(example.sheet(), "Opened an example.")}>
+        <menus.MenuItem on.click={replace_bus.switch_to(example.sheet(), "Opened an example.")}>
           "Example: {example.label}"
         </menus.MenuItem>
       }
@@ -47,11 +46,6 @@ pub view Toolbar() {
 
 view IconButton(label: Str, children: view(), ...button) {
   <button class="ghost icon" aria-label={label} data-tip={label} ...>children()</button>
-}
-
-fn save_file() {
-  name = "{words.file_stem(garage.sheet.bus.name)}.json"
-  Files.download(File([json.encode(garage.sheet)], name))
 }
 
 action open_file(file: File) {
@@ -68,5 +62,5 @@ action open_file(file: File) {
     return
   }
 
-  garage.replace_sheet(sheet, "Opened {Files.name(file)}.")
+  replace_bus.switch_to(sheet, "Opened {Files.name(file)}.")
 }
