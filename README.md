@@ -42,6 +42,10 @@ The bus is kept in the browser, and can be saved to a file. Undo takes back the 
 until the page is reloaded or another tab changes the bus. A file with an entry that the page
 doesn't know, such as a misspelled limit, is refused.
 
+A figure takes effect at Enter, or when its field is left. If a click or a tap leaves it, the page
+stays still until the release. Then the figure takes effect, and then the control that was pressed
+acts, as it would have after Enter. If the new plan hasn't got that control, nothing gets the click.
+
 **New bus** and **Open** ask before they replace a bus, and offer to save it to a file first, with
 any change that another tab has made meanwhile. They don't ask if the bus is exactly an example, the
 blank bus or the one that's coming in. A job's form that isn't saved may be lost at a reload.
@@ -141,6 +145,8 @@ For every bus and list of jobs, at the daily use that was entered:
   or there are no dates.
 - That New bus and Open ask just when there's work to lose, and that each answer does what it says,
   on generated choices of a bus, an edit, what comes in and the answer.
+- That a click or a tap which leaves a figure does just what it would after Enter. Each kind of
+  control is tried in Chromium, while the figures and the wide and narrow windows take turns.
 - The page itself. Its tests read back the figures, drawings, bills, dates and spreadsheet of a small
   bus that was worked out by hand, and try mistakes in the forms, Undo, files, printing, two tabs at
   once, a page that's left open for days and narrow screens.
@@ -150,6 +156,7 @@ For every bus and list of jobs, at the daily use that was entered:
 It's all in site/src. The rules go from `limits` and `jobs`, through `workload`, `ladder` and `bill`,
 to `costs`, `search` and `plan`, and then `diary` and `bargains`. `logbook` has when each job was last
 done, and `logging` keeps it up. `garage` and `calendar` have the state, and views/ draws it.
+A field that changes the sheet as it's left has to wait for `pointer`, or a click can be lost.
 
 The tables are extra/data_table, and the dialog, menu, toasts, tooltips, shortcuts, file button, icons
 and undo history are Stet's too. These parts were left out:

@@ -1,16 +1,29 @@
 import ../entry { BusField }
 import ../garage
+import ../pointer
 import ./setting { Setting }
 
 pub view BusForm() {
+  var waiting_name: Text? = none
+
   live bus = garage.sheet.bus
+
+  // Any change withdraws an offer of Undo, which moves the other notices.
+  action rename(name: Text) {
+    queue if running
+
+    @waiting_name = name
+    await pointer.wait_for_release()
+    @waiting_name = none
+    garage.rename_bus(name)
+  }
 
   <section class="panel">
     <h2>"The bus"</h2>
     <div class="fields">
       <label class="whole">
         "Bus name"
-        <input maxlength="60" value={@bus.name} on.change={garage.rename_bus(value)}/>
+        <input maxlength="60" value={@waiting_name else @bus.name} on.change={rename(value)}/>
       </label>
       for field in BusField.all {
         <Setting

@@ -1,3 +1,5 @@
+import ../pointer
+
 // A number field that takes effect when it's left, or at Enter. Text that it can't accept stays
 // there to be corrected, with advice and a reminder of the figure that's still in use.
 pub view Setting(
@@ -21,11 +23,14 @@ pub view Setting(
   // Advice that waited for the field to be left would move whatever was being clicked.
   fn judge(text: Str) { (@typed, @is_refused) = (text, not accepts(text)) }
 
-  fn finish(text: Str) {
+  action finish(text: Text) {
+    queue if running
+
     judge(text)
     if @is_refused { return }
+    await pointer.wait_for_release()
     @typed = none
-    on.enter(text)
+    await on.enter(text)
   }
 
   <label>

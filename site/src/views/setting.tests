@@ -2,8 +2,10 @@ import json
 import test_tabs { BrowserTab, css, open_blank_tab, open_tab }
 import time { Date }
 import ../examples { Example }
+import ../jobs { Job }
+import ../limits { Limits }
 import ../sheet { Sheet }
-import ../small_bus { figures }
+import ../small_bus { choose_file, choose_new_bus, enter, figures }
 
 with test_tabs
 
@@ -124,8 +126,8 @@ fn controls() -> List<Text> {
     "Change Brake reline",
     css("[aria-label='Parts of the ladder'] [aria-label='Next page']"),
     css("[aria-label='Parts of the ladder'] [aria-label='Page 3']"),
-    css(".bar [aria-label^='20 days']"),
-    css(".bar [aria-label^='37 days']"),
+    css(".bar:has([aria-label^='20 days'])"),
+    css(".bar:has([aria-label^='37 days'])"),
     css(".controls > label"),
     "Use the cheapest",
     "Every job is done on",
@@ -150,4 +152,149 @@ test "a click that leaves a figure does just what it would after Enter" {
 
 test "a tap that leaves a figure does just what it would after Enter" {
   try_every_control(:finger, each(0..controls().size))
+}
+
+// The test's pointer won't go to a disabled button, so it goes to that point of what's around it.
+fn press_disabled(tab: BrowserTab, button: Str, around: Str, pointer: Pointer) {
+  expect tab.is_disabled(button)
+  (inner, outer) = (tab.bounding_box(button), tab.bounding_box(around))
+  press_and_release(tab, around, pointer, x: inner.x - outer.x + 9.0, y: inner.y - outer.y + 9.0)
+}
+
+test "a button that the figure enables acts on it, and one that stays disabled doesn't" {
+  pointer = each(Pointer.mouse, Pointer.finger)
+  tab = open_tab("/")
+  tab.type("Miles a day", "200")
+  press_disabled(tab, "Undo", css(".toolbar"), pointer)
+  expect figures(tab)[0] == "32 days" and tab.is_disabled("Undo") and tab.is_enabled("Redo")
+
+  tab.type("Base interval", "2")
+  scroll_to_bottom(tab, "Base interval", :wide)
+  press_disabled(tab, "Use the cheapest", css(".controls"), pointer)
+  expect figures(tab)[0] == "32 days"
+  tab.click("Undo")
+  expect figures(tab)[0] == "2 days"
+
+  tab.click("Redo")
+  tab.type("Miles a day", "200")
+  press_disabled(tab, "Redo", css(".toolbar"), pointer)
+  expect figures(tab)[0] == "26 days"
+}
+
+test "a page's button that the new plan hasn't got doesn't turn to another page" {
+  tab = open_on(:wide, busy_sheet())
+  tab.type("Base interval", "1")
+  click_at_bottom(
+    tab,
+    css(".diary [aria-label='Page 8']"),
+    pointer: each(Pointer.mouse, Pointer.finger),
+  )
+  expect figures(tab)[0] == "1 day" and tab.texts(css(".diary [aria-current]")) == ["1"]
+}
+
+test "nothing gets the click if the figure leaves no plan" {
+  var sheet = Example.city.sheet()
+  sheet.jobs.put(Job { id: 10, name: "Wash", limits: Limits { miles: 1000 }, price: 5 })
+  tab = open_on(:narrow, sheet)
+  tab.type("Miles a day", "1001")
+  control = each("Set the dates", "Keep visits on one weekday")
+  click_at_bottom(tab, control, screen: :narrow, pointer: each(Pointer.mouse, Pointer.finger))
+  sheet.bus.usage.miles_a_day = 1001
+  expect tab.is_visible("No ladder can keep up")
+  expect tab.stored(:local, "garage-sheet") == json.encode(sheet)
+}
+
+test "an offer of Undo that the figure withdraws doesn't get the click" {
+  tab = open_tab("/")
+  choose_new_bus(tab, "Example: School bus")
+  tab.type("Miles a day", "200")
+  press_and_release(tab, "Undo that", each(Pointer.mouse, Pointer.finger))
+  expect tab.value("Bus name") == "Example school bus" and figures(tab)[0] == "21 days"
+}
+
+test "a new name doesn't move a notice out from under a click, as it withdraws another" {
+  tab = open_tab("/")
+  is_offer_first = each(true, false)
+  if is_offer_first { choose_new_bus(tab, "Example: School bus") }
+  choose_file(tab, "odd.json", "[1]")
+  if not is_offer_first { choose_new_bus(tab, "Example: School bus") }
+  tab.type("Bus name", "Old Yellow")
+  press_and_release(tab, css(".toast[data-kind=error] button"), each(Pointer.mouse, Pointer.finger))
+  expect tab.count(css(".toast")) == 0
+  tab.reload()
+  expect tab.value("Bus name") == "Old Yellow"
+}
+
+test "a press that's dragged away enters what was typed, and clicks nothing" {
+  tab = open_tab("/")
+  field = each("Miles a day", "Bus name")
+  tab.type(field, "200")
+  scroll_to_bottom(tab, "Set the dates", :wide)
+  tab.point_at("Set the dates", 5.0, 5.0)
+  tab.pointer_down()
+  expect tab.value(field) == "200"
+  tab.point_at("Set the dates", 5.0, -100.0)
+  tab.pointer_up()
+  tab.reload()
+  expect tab.value(field) == "200" and tab.count(css(".date")) == 0
+}
+
+test "a finger that scrolls from a disabled button neither enters the figure nor clicks" {
+  tab = open_on(:narrow, Example.city.sheet())
+  tab.type("Miles a day", "200")
+  tab.finger_down(css(".toolbar"), 9.0, 15.0)
+  tab.finger_move(css(".toolbar"), 9.0, each(-40.0, 80.0))
+  tab.finger_up()
+  expect tab.is_focused("Miles a day") and tab.value("Miles a day") == "200"
+  expect figures(tab)[0] == "32 days"
+}
+
+test "a figure doesn't wait for a release that may never come" {
+  tab = open_on(:wide, busy_sheet())
+  tab.type("Base interval", "3")
+  tab.right_click("Set the dates")
+  expect figures(tab)[0] == "3 days"
+
+  tab.type("Base interval", "4")
+  tab.hover("Rows per page")
+  tab.pointer_down()
+  expect figures(tab)[0] == "4 days"
+}
+
+test "keys that are pressed during a click act after the figure" {
+  tab = open_tab("/")
+  tab.type("Miles a day", "200")
+  tab.hover("Add a job")
+  tab.pointer_down()
+  tab.press("ctrl+z")
+  tab.pointer_up()
+  expect figures(tab)[0] == "32 days" and tab.is_enabled("Redo")
+}
+
+test "a figure that waits for its click keeps what another tab changes meanwhile" {
+  first = open_tab("/")
+  second = open_tab("/")
+  first.type("Miles a day", "200")
+  first.hover("Set the dates")
+  first.pointer_down()
+  enter(second, "Bus name", "Old Yellow")
+  first.pointer_up()
+  expect first.value("Bus name") == "Old Yellow" and second.value("Miles a day") == "200"
+}
+
+test "a figure that's only been typed is work that New bus asks about" {
+  tab = open_tab("/")
+  tab.type("Miles a day", "200")
+  choose_new_bus(tab, "Start with no jobs")
+  expect tab.is_visible("Replace Example city bus?") and figures(tab)[0] == "26 days"
+}
+
+test "a select opens on the new plan, with nothing picked" {
+  tab = open_on(:narrow, busy_sheet())
+  tab.type("Miles a day", "900")
+  select = each("Sort by", "Rows per page")
+  before = tab.value(select)
+  click_at_bottom(tab, select, screen: :narrow, pointer: each(Pointer.mouse, Pointer.finger))
+  expect tab.count(css("select:open")) == 1 and tab.value(select) == before
+  expect tab.is_enabled("Undo")
 }
