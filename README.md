@@ -12,21 +12,6 @@ only been tried in Chromium.
     stet test           # runs the tests, some of them in Chromium
     stet release        # writes the site to site/dist
 
-## Questions for the owner
-
-1. **Must each interval be a multiple of the one below?** The spec only asks for multiples of the
-   base. Nesting gives a few lettered services, and can cost more. Jobs of $100, $600 and $900, due
-   at 30, 60 and 90 days with $100 visits, cost $11,558 a year nested and $9,733 at their limits,
-   in the same visits. The three examples would save 1% or 2%.
-2. **Should the page move a discounted package by itself?** It only points one out. A $310 package
-   that's due yearly, around two $300 jobs due every 73 days, costs $1,160 a year more than doing it
-   every time. Taking the advice means entering a limit that isn't the manual's.
-3. **Should a late change get a catch-up visit?** Its dates are held back if a job would overrun,
-   which may leave only a full service as the way to the new plan. A visit off the ladder would be
-   cheaper, but its interval wouldn't be a multiple of the base.
-4. **Should paper have the whole of a long ladder's drawing?** It has the part that's on the screen,
-   of up to 72 visits, and says which days those are. The whole could be 7,300.
-
 ## Using it
 
 1. Change the example, or choose **New bus**. Enter a busy day's use, and what it costs to take the
@@ -46,10 +31,6 @@ A figure takes effect at Enter, or when its field is left. If a click or a tap l
 stays still until the release. Then the figure takes effect, and then the control that was pressed
 acts, as it would have after Enter. If the new plan hasn't got that control, nothing gets the click.
 
-**New bus** and **Open** ask before they replace a bus, and offer to save it to a file first, with
-any change that another tab has made meanwhile. They don't ask if the bus is exactly an example, the
-blank bus or the one that's coming in. A job's form that isn't saved may be lost at a reload.
-
 ## The rules
 
 1. **No job is scheduled past whichever of its limits comes first.** Part days are dropped, days off
@@ -60,12 +41,26 @@ blank bus or the one that's coming in. A job's form that isn't saved may be lost
 3. **A large service that includes a smaller one never charges for both.** A visit pays for each job
    at most once, and for time off the road once. A job is free when one that includes it is done.
 
+The owner has settled these.
+
+- **Each interval is a multiple of the one below,** to give a few lettered services in a short
+  pattern. That costs money. On 200 drawn buses of up to ten jobs, with no packages, free multiples
+  of the base saved 7% at the median and 15% at most. The examples flatter it, at 1% or 2%, and it
+  can be worse: jobs of $100, $600 and $900, due at 30, 60 and 90 days with $100 visits, cost
+  $11,558 a year here and $9,733 at their limits.
+- **A discounted package is pointed out, and not moved.** If it costs less than the jobs in it, doing
+  it sooner may be cheaper. The page names a shorter limit only where that's sure to save money.
+- **New bus and Open ask before they replace a bus,** and offer to save it to a file first, with any
+  change that another tab has made meanwhile. They don't ask if the bus is exactly an example, the
+  blank bus or the one that's coming in. A job's form that isn't saved may be lost at a reload.
+- **A late change that would overrun a job gets no dates,** and there's no catch-up visit.
+- **Paper has just the part of a long ladder's drawing that's on the screen,** of up to 72 visits,
+  since the table has every date.
+
 The brief left these open.
 
 - The bus comes in at every base interval, so the job with the soonest limit is done at each visit.
-- Each job waits for the highest rung that it can. If a package costs less than the jobs in it, doing
-  it sooner may be cheaper still. The page points that out, and doesn't move it by itself. It names
-  a shorter limit only where that's sure to save money.
+- Each job waits for the highest rung that it can.
 - A chosen base is used for as long as every job can wait for it. **Keep visits on one weekday**
   allows whole weeks alone, unless a job can't wait a week.
 - The dates run from today, or from the start if that's later, for a year or one turn of the ladder,
@@ -165,4 +160,6 @@ and undo history are Stet's too. These parts were left out:
   days as they're typed, which suits a form.
 - data_table, for the list of jobs, the ladder and the bills. They're a list of buttons, a drawing
   and receipts, with nothing to sort.
+- dialog's `confirm`, for the question before a bus is replaced. It has two answers and this has
+  three, so it's drawn in dialog's `AlertDialog`.
 - widgets/tabs, since the sections are meant to be read and printed together.
