@@ -30,6 +30,7 @@ doesn't know, such as a misspelled limit, is refused.
 A figure takes effect at Enter, or when its field is left. If a click or a tap leaves it, the page
 stays still until the release. Then the figure takes effect, and then the control that was pressed
 acts, as it would have after Enter. If the new plan hasn't got that control, nothing gets the click.
+A drop-down list opens as it's pressed, so there the figure doesn't wait.
 
 ## The rules
 
@@ -151,7 +152,9 @@ For every bus and list of jobs, at the daily use that was entered:
 It's all in site/src. The rules go from `limits` and `jobs`, through `workload`, `ladder` and `bill`,
 to `costs`, `search` and `plan`, and then `diary` and `bargains`. `logbook` has when each job was last
 done, and `logging` keeps it up. `garage` and `calendar` have the state, and views/ draws it.
-A field that changes the sheet as it's left has to wait for `pointer`, or a click can be lost.
+A field that changes the sheet as it's left has to wait for `pointer`, or a click can be lost. That
+module uses the browser's `Navigation` port for one thing, which is to click a button that was
+disabled when it was tapped.
 
 The tables are extra/data_table, and the dialog, menu, toasts, tooltips, shortcuts, file button, icons
 and undo history are Stet's too. These parts were left out:
