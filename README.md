@@ -21,7 +21,7 @@ only been tried in Chromium.
 4. The cheapest base interval is picked for you. Choose another bar to trade money for fewer visits,
    or keep the visits to one weekday.
 5. Give the date of a visit at which every job is done, and you get the dates of those that follow,
-   to print or download.
+   to print or download. For a working bus, choose **Already in service** and enter its record.
 
 The bus is kept in the browser, and can be saved to a file. Undo takes back the last 100 changes,
 until the page is reloaded or another tab changes the bus. A file with an entry that the page
@@ -54,7 +54,8 @@ The owner has settled these.
 - **New bus and Open ask before they replace a bus,** and offer to save it to a file first, with any
   change that another tab has made meanwhile. They don't ask if the bus is exactly an example, the
   blank bus or the one that's coming in. A job's form that isn't saved may be lost at a reload.
-- **A late change that would overrun a job gets no dates,** and there's no catch-up visit.
+- **After Set the dates, a late change that would overrun a job gets no dates.** The page offers
+  **Catch up**, which joins the ladder from the visits and limits that it knows of.
 - **Paper has just the part of a long ladder's drawing that's on the screen,** of up to 72 visits,
   since the table has every date.
 
@@ -66,16 +67,64 @@ The brief left these open.
   allows whole weeks alone, unless a job can't wait a week.
 - The dates run from today, or from the start if that's later, for a year or one turn of the ladder,
   whichever is longer. Paper and the spreadsheet have all of them.
-- Each listed visit is taken to have been made once its day is over. If the plan is then changed, or
-  the start is already past, and a job's next visit would be too late, the page names the job and
-  gives no dates. A job that's added counts from the start, and until it's next done, a job keeps
-  the shortest limit that it has had. **It has kept to this plan** overrules all that.
+- Each listed visit is taken to have been made once its day is over. After **Set the dates**, if the
+  plan is then changed, or the start is already past, and a job's next visit would be too late, the
+  page names the job and gives no dates. A job that's added counts from the start, and until it's
+  next done, a job keeps the shortest limit that it has had. **It has kept to this plan** overrules
+  all that.
 - A job is included directly in at most one other, which has to cost more than it does.
 - Life thrown away is a job's price times the share of its limit that was left. A larger job counts
   only what it adds to the jobs in it.
 - "With no ladder" does each job on the day that it's due. Jobs that meet still share a visit. If
   the visits take over a century to repeat, they're averaged over the first, which is an estimate.
 - A year is 365 days. A limit over twenty years away counts as twenty, and a bus has at most 100 jobs.
+
+## A bus that's already in service
+
+4. **Counting from its record, no job is left past its due day,** however the plan changes.
+5. **No visit charges for a job twice,** or for both a job and one that includes it, even in a
+   catch-up.
+6. **Visits are exactly one base interval apart,** and from the first largest service on they're the
+   plain ladder.
+
+The owner has settled these.
+
+- **The record** has today's odometer and engine hours, and each job's last date with both readings
+  then. Readings are whole numbers, and anything may be blank. A future date is refused, and so is a
+  job's reading with no date, or one where today's is missing or lower.
+- **A job's due day.** Given a meter's two readings, what's left of that limit is turned into days
+  and counted from today. Any other limit's days count from the job's date. **This trusts the daily
+  use:** if the bus has done more than that since then, or goes on to, the job is really due sooner.
+- A job takes the record of any that includes it, at any depth, if that's later or it has none. One
+  that has no record, or is past a limit, is due today.
+- **The first visit** is from today to one base interval away, and no later than any due day. It may
+  be any visit of the ladder's pattern. Each visit does its whole service, and catches up any job
+  that's due before the next visit, with the jobs that it includes.
+- **The cheapest way in is picked,** from a chosen first day if there is one. Its cost is the bills
+  up to and including the first largest service, less the ladder's daily cost for each day until
+  then. Ties go to the later first visit, and then the later largest service.
+- **A change that alters an interval, or would leave a job late, joins the ladder again** from that
+  day. A new job has no record, and a chosen day stays if it's still allowed. Other changes, and
+  passing days, never move the dates. Listed visits count as made, and a job keeps its shortest
+  limit until it's next done.
+- The form reopens with each job's latest record or visit. On a later day, today's readings are
+  blank. Saving starts afresh from what it says, and **Set the dates** drops the record.
+
+The ticket left these open.
+
+- Records are taken from larger jobs as the form is saved. A job that's added to a larger one later
+  doesn't get its record, since it may not have been part of it then. Saving the form again says
+  that it was.
+- The form shows what was entered for a job, and not the record that it took from a larger one. So
+  correcting the larger job's date corrects both.
+- A job keeps the limit that it had when the record was saved, and any that has stood overnight. As
+  after **Set the dates**, a figure that's put right on the day it was typed leaves no limit behind.
+- A job is late if the visit that was listed for it would come after its new due day. Removing a job
+  moves no date, unless that alters the base or another job's interval.
+- A job with nothing left of a limit is due today, but isn't overdue.
+- Saving the form drops a chosen day. Once visits have passed, choosing a day joins the ladder again.
+- The dates run from the first visit, or from today if that's later.
+- An Undo on a later day keeps the visits that were listed meanwhile, unless they were another bus's.
 
 ## What's proved
 
