@@ -29,6 +29,8 @@ pub table Meter | label: Str     | unit: Str {
   months        | "Months"       | "mo"
 }
 
+pub Meter is Json
+
 pub fn Limits.on(self, meter: Meter) -> Limit? {
   match meter {
     :miles => @miles
@@ -38,7 +40,7 @@ pub fn Limits.on(self, meter: Meter) -> Limit? {
 }
 
 // The most days that the bus can run on, out of so many in a row.
-spec fn most_running_days(days: Int, days_a_week: Int) -> Int {
+pub spec fn most_running_days(days: Int, days_a_week: Int) -> Int {
   days / 7 * days_a_week + min(days % 7, days_a_week)
 }
 
@@ -59,7 +61,7 @@ pub spec fn is_within(limits: Limits, usage: Usage, days: Int) -> Bool {
 }
 
 // The days before a month, counting from a January, in years that have no leap day.
-spec fn days_before(month: Int) -> Int {
+pub spec fn days_before(month: Int) -> Int {
   lengths = [31, 28, 31, 30, 31, 30, 31, 31, 30, 31, 30, 31]
   month / 12 * 365 + lengths[..month % 12].sum()
 }
@@ -73,8 +75,11 @@ fn shortest_span(months: Limit) -> Size {
   months / 12 * 365 + part_year[months % 12]
 }
 
-// How many days a bus is sure to take to use up a limit in miles or hours.
-fn days_to_use(limit: Limit, each_day: MilesADay, days_a_week: DaysAWeek) -> Size {
+// A limit, or what's left of one.
+pub type Left = Int where 0 <= it <= 9_999_999
+
+// How many days a bus is sure to take to use up so many miles or hours.
+pub fn days_to_use(limit: Left, each_day: MilesADay, days_a_week: DaysAWeek) -> Size {
   claim every days: Size {
     (days <= result) == (most_running_days(days, days_a_week) * each_day.units <= limit * 100)
   }

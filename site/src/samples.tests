@@ -1,8 +1,11 @@
 // Builds the workloads and ladders that the rules are tested on.
+import time { Date }
 import ./jobs { Job, Jobs, Money, Price }
 import ./ladder { Interval, Ladder, Rungs }
 import ./limits { Limit, Limits, Usage }
 import ./workload { Bus, Workload }
+
+pub fn on(date: Str) -> Date { Date.parse(date) else panic("that isn't a date") }
 
 // This bus does a mile a day, so a limit in miles is the same number of days.
 pub fn bus(visit_cost: Price) -> Bus {
