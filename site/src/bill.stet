@@ -21,6 +21,14 @@ pub fn bill_for(ladder: Ladder, day: Size) -> Bill {
   claim result.lines.map(line => line.item)
     == ladder.placed.filter(item => day % item.interval == 0)
 
+  bill_of(ladder, ladder.placed.filter(item => item.is_done_on(day)))
+}
+
+// The bill for a visit that does the jobs in `due`.
+pub fn bill_of(ladder: Ladder, due: [Placed]) -> Bill {
+  proved require every item in due { ladder.placed.has(item) }
+  claim result.lines.map(line => line.item) == due
+
   // A job is free if a job that includes it is on the bill, and otherwise costs its price.
   claim every small in result.lines {
     is_covered = any large in result.lines { small.item.job.included_in == some(large.item.job.id) }
@@ -38,7 +46,6 @@ pub fn bill_for(ladder: Ladder, day: Size) -> Bill {
   claim result.off_road == ladder.workload.bus.visit_cost
   claim result.total == ladder.workload.bus.visit_cost + result.lines.sum(line => line.charge())
 
-  due = ladder.placed.filter(item => item.is_done_on(day))
   lines = due.map(small => Line {
     item: small,
     is_included: due.any(large => large.job.includes(small.job)),

@@ -1,0 +1,99 @@
+// The visits of a bus that joins the ladder with its jobs at different ages. Days are the ladder's
+// own, so the largest service is on day 0 and at each turn after that.
+import ./bill { Bill, bill_of }
+import ./jobs { max_price }
+import ./ladder { Ladder, Placed }
+
+// `catch_ups` has the days on which the job, or one that includes it, is caught up.
+pub data Stop { item: Placed, due: Size, catch_ups: List<Size> }
+
+pub fn Stop.is_done_on(self, day: Size) -> Bool { @item.is_done_on(day) or @catch_ups.has(day) }
+
+// `from` is the day of the next visit.
+pub type Route {
+  pub readonly ladder: Ladder,
+  pub readonly from: Size,
+  pub readonly stops: List<Stop>,
+}
+  claim @from % @ladder.base() == 0
+  claim @stops.size == @ladder.placed.size
+  claim every i, stop in @stops { stop.item == @ladder.placed[i] }
+  // No job is left past its due day.
+  claim every stop in @stops {
+    stop.item.first_visit_from(@from) <= stop.due or any day in stop.catch_ups { day <= stop.due }
+  }
+  // A catch-up is part of a visit, and there's none from the first largest service on.
+  claim every stop in @stops {
+    every day in stop.catch_ups { is_on_the_way_in(day, @ladder, @from) }
+  }
+  // A job is never caught up without those that it includes.
+  claim every large in @stops {
+    every small in @stops {
+      if large.item.job.includes(small.item.job) {
+        every day in large.catch_ups { small.catch_ups.has(day) }
+      }
+    }
+  }
+
+// Whether it's the day of a visit, from `from` on, that comes before the first largest service.
+pub spec fn is_on_the_way_in(day: Int, ladder: Ladder, from: Int) -> Bool {
+  day % ladder.base() == 0 and from <= day < from.ceil_div(ladder.cycle()) * ladder.cycle()
+}
+
+// `dues` has a day for each job on the ladder.
+pub fn Route.new(ladder: Ladder, from: Size, dues: [Size]) -> Route {
+  require from % ladder.base() == 0 and dues.size == ladder.placed.size
+  require dues.all(due => due >= from)
+  claim result.ladder == ladder and result.from == from
+  claim every i, stop in result.stops { stop.due == dues[i] }
+
+  stops = List.filled_by(dues.size, i => Stop {
+    item: ladder.placed[i],
+    due: dues[i],
+    catch_ups: catch_ups(ladder, from, dues, i),
+  })
+
+  Route { ladder, from, stops }
+}
+
+// A job needs a catch-up of its own only once, since it can then wait for its place on the ladder.
+fn catch_ups(ladder: Ladder, from: Size, dues: [Size], i: Size) -> List<Size> {
+  proved require i < dues.size == ladder.placed.size
+  proved require from % ladder.base() == 0 and every due in dues { due >= from }
+  decreases max_price.units - ladder.placed[i].job.price.units
+  claim terminates
+  claim every day in result { is_on_the_way_in(day, ladder, from) }
+  claim ladder.placed[i].first_visit_from(from) <= dues[i] or any day in result { day <= dues[i] }
+
+  item = ladder.placed[i]
+  var days = match ladder.placed.find_where(large => large.job.includes(item.job)) {
+    some(large) => catch_ups(ladder, from, dues, large)
+    none => List<Size>()
+  }
+
+  last_chance = dues[i] / ladder.base() * ladder.base()
+  if last_chance < item.first_visit_from(from) and days.all(day => day > last_chance) {
+    days.push(last_chance)
+  }
+
+  days
+}
+
+// The first day, from `from` on, on which the job is done.
+pub fn Stop.next_visit(self, from: Size) -> Int {
+  on_ladder = @item.first_visit_from(from)
+  min(on_ladder, @catch_ups.filter(day => day >= from).min() else on_ladder)
+}
+
+// The last day, from `from` up to but not counting `until`, on which the job is done.
+pub fn Stop.last_visit(self, from: Size, until: Size) -> Int? {
+  var days = @catch_ups.map(day => Int(day))
+  days.push(@item.first_visit_from(until) - @item.interval)
+  days.filter(day => from <= day < until).max()
+}
+
+// The whole bill for the visit on `day`, or none if that's just its service's.
+pub fn Route.bill_with_catch_ups(self, day: Size) -> Bill? {
+  if not @stops.any(stop => stop.catch_ups.has(day)) { return none }
+  bill_of(@ladder, @stops.filter(stop => stop.is_done_on(day)).map(stop => stop.item))
+}
