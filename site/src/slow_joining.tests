@@ -35,3 +35,24 @@ pub fn slow_visits(ladder: Ladder, dues: [Int], first: Int, place: Int, count: I
 
   visits
 }
+
+// Tries every first day in `firsts`, with every visit of the pattern. It gives the days of the first
+// visit and of the first largest service.
+pub fn slow_cheapest(ladder: Ladder, dues: [Int], firsts: [Int]) -> (Int, Int) {
+  (base, cycle) = (ladder.base(), ladder.cycle())
+  fresh = ladder.placed.map(item => Int(item.limit))
+  a_cycle = slow_visits(ladder, fresh, base, 1, cycle / base).sum(visit => visit.total)
+
+  var ways = List<(Int, Int, Int)>()
+  for first in firsts {
+    for place in 1..=cycle / base {
+      visits = slow_visits(ladder, dues, first, place, cycle / base - place + 1)
+      largest = visits[visits.size - 1].day
+      cost = visits.sum(visit => visit.total).units * cycle - a_cycle.units * largest
+      ways.push((cost, -first, -largest))
+    }
+  }
+
+  best = ways.sorted()[0]
+  (-best.1, -best.2)
+}
