@@ -1,0 +1,129 @@
+// A working bus's service record, with the visits that have been listed since, and each job's due
+// day.
+import json { Json }
+import time { Date }
+import ./due { Cause, Due, Readings, days_after, due_for, sooner }
+import ./jobs { Job, Jobs }
+import ./limits { Days, Meter, Usage }
+
+// The soonest due day and the shortest limit that a job has had since it was last done, as a
+// lighter day's use doesn't give back the miles that have been run.
+pub data Kept { due: Due, limit: Days }
+pub Kept is Json
+
+// `entered` is what the form said of the job, and `taken` is that or a larger job's later record.
+// `visit` is the last listed visit that has had the job since.
+pub data JobRecord {
+  id: Size,
+  entered: Readings? = none,
+  taken: Readings? = none,
+  visit: Date? = none,
+  kept: Kept? = none,
+}
+
+pub JobRecord is Json
+
+pub fn JobRecord.last(self) -> Readings? {
+  if @visit is some(date) { Readings { date } } else { @taken }
+}
+
+fn JobRecord.leads_to(self, now: Readings) -> Bool {
+  taken = @taken else return true
+  Meter.all.all(meter => taken.leads_to(now, meter))
+}
+
+// `now` has the form's "today" and its readings. The record has the visits before `day`.
+pub data Record { now: Readings, day: Date, entries: List<JobRecord> }
+  where entries.all(entry => entry.leads_to(now))
+
+pub Record is Json
+
+// `entered` has what the form says of each job.
+pub fn Record.new(now: Readings, entered: [Readings?], jobs: Jobs, usage: Usage) -> Record {
+  require entered.size == jobs.all.size
+
+  entries = List.filled_by(entered.size, i => JobRecord {
+    id: jobs.all[i].id,
+    entered: entered[i],
+    taken: latest(i, entered, jobs),
+  })
+
+  var record = Record { now, day: now.date, entries }
+  record.keep_limits(jobs, usage)
+  record
+}
+
+// A job has its own record, unless one that includes it has a later one.
+fn latest(i: Size, entered: [Readings?], jobs: Jobs) -> Readings? {
+  large = jobs.all.find_where(job => job.includes(jobs.all[i])) else return entered[i]
+  larger = latest(large, entered, jobs) else return entered[i]
+  if entered[i] is some(own) and own.date >= larger.date { own } else { larger }
+}
+
+// A new job's has nothing in it.
+pub fn Record.entry_for(self, job: Job) -> JobRecord {
+  @entries.first_where(entry => entry.id == job.id) else JobRecord { id: job.id }
+}
+
+// It's none if the job has no record.
+fn Record.due(self, job: Job, usage: Usage) -> Due? {
+  entry = @entry_for(job)
+  due = due_for(job.limits, usage, try entry.last(), @now)
+  sooner(due, entry.kept?.due else due)
+}
+
+pub type Status = no_record | overdue(Cause) | in_time(Cause)
+
+pub data Standing { due: Date, status: Status }
+
+// How the job stands on the record's day.
+pub fn Record.standing(self, job: Job, usage: Usage) -> Standing {
+  claim time.days_between(@day, result.due) >= 0
+
+  // A job is never due later than its record and its limits allow, or than it has been before.
+  spec entry = @entry_for(job)
+  claim if result.due != @day {
+    entry.last() is some(last)
+      and time.days_between(result.due, due_for(job.limits, usage, last, @now).date) >= 0
+      and (if entry.kept is some(kept) { time.days_between(result.due, kept.due.date) >= 0 })
+  }
+
+  due = @due(job, usage) else return Standing { due: @day, status: :no_record }
+  if time.days_between(@day, due.date) < 0 {
+    Standing { due: @day, status: :overdue(due.cause) }
+  } else {
+    Standing { due: due.date, status: :in_time(due.cause) }
+  }
+}
+
+pub fn Record.due_dates(self, jobs: Jobs, usage: Usage) -> List<Date> {
+  jobs.all.map(job => @standing(job, usage).due)
+}
+
+// From now until it's next done, no job gets longer than these figures give it.
+pub fn Record.keep_limits(edit self, jobs: Jobs, usage: Usage) {
+  @entries = jobs.all.map(job => {
+    (entry, limit) = (@entry_for(job), job.limits.days_allowed(usage))
+    due = @due(job, usage) else return entry
+    JobRecord { ..entry, kept: Kept { due, limit: min(limit, entry.kept?.limit else limit) } }
+  })
+}
+
+pub fn Record.note_visit(edit self, job: Job, date: Date) {
+  entry = JobRecord { ..@entry_for(job), visit: date, kept: none }
+  @entries.retain(other => other.id != job.id)
+  @entries.push(entry)
+}
+
+// Goes on to `today` with no visits. It forgets a job that's gone, whose id another may take, and
+// whatever hasn't happened yet, which a clock that was wrong would leave.
+pub fn Record.skip_to(edit self, today: Date, jobs: Jobs) {
+  @entries.retain(entry => jobs.get(entry.id) is not none)
+  for edit entry in @entries {
+    if entry.visit is some(date) and date >= today { entry.visit = none }
+    if entry.taken is some(taken) and taken.date > today { entry.taken = none }
+  }
+
+  @now.date = min(@now.date, today)
+  @day = today
+}
