@@ -1,15 +1,22 @@
 // Puts the ladder's visits on the calendar.
 import csv
 import time { Date }
-import ./bill { bill_for }
+import ./bill { Bill, Line, bill_for }
 import ./costs { Service, days_a_year }
+import ./in_service { InService }
 import ./jobs { Job }
 import ./limits { is_within }
 import ./logbook { Logbook, Overrun, are_all_in_time }
 import ./plan { Plan }
 import ./words
 
-pub data Booking { date: Date, service: Service }
+// A visit that catches a job up has a bill of its own, which has its service's jobs too.
+pub data Booking { date: Date, service: Service, own_bill: Bill? = none }
+
+pub fn Booking.bill(self) -> Bill { @own_bill else @service.bill }
+
+// Whether the job is on this visit's bill, though it isn't part of its service.
+pub fn Booking.catches_up(self, line: Line) -> Bool { line.item.interval > @service.interval }
 
 pub type Dates = listed(List<Booking>) | held_back(Overrun)
 
@@ -20,6 +27,16 @@ pub fn dates_for(plan: Plan, start: Date, logbook: Logbook, today: Date) -> Date
 
   if logbook.overrun(plan.ladder) is some(overrun) { return :held_back(overrun) }
   :listed(coming_visits(plan, start, today))
+}
+
+// The visits of a working bus, whose record has been brought up to today.
+pub fn joined_visits(plan: Plan, in_service: InService) -> List<Booking> {
+  (way, today) = (in_service.way else panic("it has joined this ladder"), in_service.record.day)
+  route = way.route(plan.ladder, in_service.dues(plan.ladder), today)
+  coming_visits(plan, way.start, way.opening(today)).map(booking => Booking {
+    ..booking,
+    own_bill: route.bill_with_catch_ups(way.day_of(booking.date)),
+  })
 }
 
 // Whether the diary speaks for this date. It opens today or on `start`, whichever is later, and
@@ -126,12 +143,19 @@ spec fn is_right(booking: Booking, plan: Plan, start: Date) -> Bool {
 
 // Whether the row has the visit's date, its service's letter, its total and all of its jobs.
 spec fn is_row_for(row: [Text], booking: Booking) -> Bool {
-  bill = booking.service.bill
+  bill = booking.bill()
   row.size == 4
     and row[0] == "{booking.date}"
     and row[1] == words.letter(booking.service.rung)
     and row[2] == bill.total.text()
-    and row[3] == bill.lines.map(line => line.item.job.name).join("; ")
+    and row[3] == bill.lines.map(line => marked_name(line, booking)).join("; ")
+}
+
+fn marked_name(line: Line, booking: Booking) -> Text {
+  claim result.starts_with(line.item.job.name)
+  claim (result == line.item.job.name) == (line.item.interval <= booking.service.interval)
+
+  if booking.catches_up(line) { "{line.item.job.name} (catch-up)" } else { line.item.job.name }
 }
 
 // A heading, and then a row for each visit.
@@ -141,8 +165,8 @@ fn spreadsheet_rows(bookings: [Booking]) -> List<List<Text>> {
 
   var rows: List<List<Text>> = [["Date", "Service", "Bill", "Jobs"]]
   for booking in bookings {
-    bill = booking.service.bill
-    jobs = bill.lines.map(line => line.item.job.name).join("; ")
+    bill = booking.bill()
+    jobs = bill.lines.map(line => marked_name(line, booking)).join("; ")
     rows.push(["{booking.date}", words.letter(booking.service.rung), bill.total.text(), jobs])
   }
 

@@ -1,7 +1,10 @@
-// Keeps a sheet's logbook true as the days pass and its plan is changed.
+// Keeps a sheet's logbook, or its service record, true as the days pass and its plan is changed.
 import time { Date }
+import ./in_service { InService }
+import ./ladder { Ladder }
 import ./logbook { Logbook }
 import ./plan { plan_for }
+import ./record { Record }
 import ./sheet { Sheet }
 
 // It's 0 until the start has passed.
@@ -10,8 +13,19 @@ fn days_since_start(sheet: Sheet, today: Date) -> Size {
   max(0, time.days_between(start, today))
 }
 
-// Adds the visits that have passed. This has to be done before the plan changes.
+fn ladder_for(sheet: Sheet) -> Ladder? {
+  if plan_for(sheet) is :planned(plan) { plan.ladder } else { none }
+}
+
+// Adds the visits that have passed. This has to be done before the plan changes. After that, it joins
+// the ladder again if a working bus has to.
 pub fn caught_up(take sheet: Sheet, today: Date) -> Sheet {
+  if sheet.in_service is some(before) {
+    var in_service = before
+    in_service.go_to(today, sheet.jobs, sheet.bus.usage, ladder_for(sheet))
+    sheet.in_service = in_service
+  }
+
   day = days_since_start(sheet, today)
   if day > sheet.logbook.day and plan_for(sheet) is :planned(plan) {
     sheet.logbook.follow(plan.ladder, day)
@@ -23,12 +37,17 @@ pub fn caught_up(take sheet: Sheet, today: Date) -> Sheet {
 
 // A start that's past says nothing of any visit since.
 pub fn start_over(edit sheet: Sheet, start: Date?, today: Date) {
-  sheet.start = start
+  (sheet.start, sheet.in_service) = (start, none)
   day = days_since_start(sheet, today)
   sheet.logbook = match plan_for(sheet) {
     :planned(plan) => Logbook.without_visits(plan.ladder, day)
     :blocked(_) => Logbook { day }
   }
+}
+
+// `caught_up` then joins the ladder.
+pub fn start_from(edit sheet: Sheet, record: Record) {
+  (sheet.start, sheet.logbook, sheet.in_service) = (none, Logbook {}, InService { record })
 }
 
 // Undo may bring back a sheet from an earlier day. The bus has kept to the `replaced` one since.

@@ -1,0 +1,59 @@
+// Keeps a working bus on its ladder as the days pass and its plan is changed.
+import json { Json }
+import time { Date }
+import ./due { days_after }
+import ./jobs { Jobs }
+import ./ladder { Ladder }
+import ./limits { Usage }
+import ./record { Record }
+import ./way { Way }
+
+// There's no `way` until there has been a ladder to join.
+pub data InService { record: Record, way: Way? = none }
+pub InService is Json
+
+pub fn InService.dues(self, ladder: Ladder) -> List<Date> {
+  @record.due_dates(ladder.workload.jobs, ladder.workload.bus.usage)
+}
+
+// Goes on to `today`. The bus has run on these figures since the record's day, and has had the
+// visits that were listed, of which there were none if it had no ladder.
+pub fn InService.go_to(edit self, today: Date, jobs: Jobs, usage: Usage, ladder: Ladder?) {
+  if today > @record.day {
+    if ladder is some(kept_to) { @make_visits(kept_to, today) }
+    @record.keep_limits(jobs, usage)
+  }
+
+  @record.skip_to(today, jobs)
+  if ladder is some(current) { @settle(current) }
+}
+
+fn InService.make_visits(edit self, ladder: Ladder, today: Date) {
+  var way = @way else return
+  dues = @dues(ladder)
+  if today <= way.first or not way.holds(ladder, dues, @record.day) { return }
+
+  route = way.route(ladder, dues, @record.day)
+  for stop in route.stops {
+    day = stop.last_visit(route.from, way.day_of(today)) else continue
+    @record.note_visit(stop.item.job, days_after(way.start, day))
+  }
+
+  @record.skip_to(today, ladder.workload.jobs)
+  way.book(ladder, @dues(ladder), today)
+  @way = way
+}
+
+// Joins the ladder again, unless the dates that were listed still stand.
+fn InService.settle(edit self, ladder: Ladder) {
+  (dues, today) = (@dues(ladder), @record.day)
+  if edit @way is some(way) and way.holds(ladder, dues, today) {
+    way.book(ladder, dues, today)
+  } else {
+    @join(ladder, chosen: if @way is some(was) and was.is_chosen { was.first } else { none })
+  }
+}
+
+pub fn InService.join(edit self, ladder: Ladder, chosen: Date?) {
+  @way = Way(ladder, @dues(ladder), @record.day, chosen)
+}

@@ -1,0 +1,95 @@
+// Where a working bus has joined the ladder, and whether that still holds for its plan.
+import json { Json }
+import time { Date }
+import ./due { days_after }
+import ./ladder { Interval, Ladder, Placed }
+import ./route { Route }
+import ./way_in { cheapest_way_in, longest_wait }
+
+// The job with this id was listed with this interval, and with its next visit on `date`.
+pub data Slot { id: Size, interval: Interval, date: Date }
+pub Slot is Json
+
+// `start` is the date of the ladder's day 0, which the bus wasn't there for. `first` is the date of
+// its first visit, which `is_chosen` if the mechanic picked it.
+pub data Way { start: Date, first: Date, is_chosen: Bool, base: Interval, slots: List<Slot> = [] }
+pub Way is Json
+
+fn days_from(from: Date, dates: [Date]) -> List<Size> {
+  dates.map(date => Size(time.days_between(from, date)))
+}
+
+// The latest that a first visit can be. `dues` has a date for each job on the ladder, here and below.
+pub fn last_first_day(ladder: Ladder, dues: [Date], today: Date) -> Date {
+  days_after(today, longest_wait(ladder, days_from(today, dues)))
+}
+
+pub fn can_be_first(date: Date, ladder: Ladder, dues: [Date], today: Date) -> Bool {
+  claim result == (0 <= time.days_between(today, date) <= ladder.base()
+    and every due in dues { time.days_between(date, due) >= 0 })
+
+  0 <= time.days_between(today, date) <= longest_wait(ladder, days_from(today, dues))
+}
+
+// The cheapest way in. It's from the `chosen` day if that's allowed, and otherwise from any.
+pub fn Way.new(ladder: Ladder, dues: [Date], today: Date, chosen: Date?) -> Way {
+  claim can_be_first(result.first, ladder, dues, today)
+  claim if chosen is some(date) and can_be_first(date, ladder, dues, today) { result.first == date }
+  claim result.holds(ladder, dues, today)
+
+  days = days_from(today, dues)
+  var shortest: Size = 0, longest = longest_wait(ladder, days), is_chosen = false
+  if chosen is some(date) and can_be_first(date, ladder, dues, today) {
+    wait = Size(time.days_between(today, date))
+    (shortest, longest, is_chosen) = (wait, wait, true)
+  }
+
+  way_in = cheapest_way_in(ladder, days, shortest, longest)
+  first = days_after(today, way_in.wait)
+  start = days_after(first, way_in.visits_before_largest * ladder.base() - ladder.cycle())
+  var way = Way { start, first, is_chosen, base: ladder.base() }
+  way.book(ladder, dues, today)
+  way
+}
+
+pub fn Way.day_of(self, date: Date) -> Int { time.days_between(@start, date) }
+
+// The date from which visits are listed.
+pub fn Way.opening(self, today: Date) -> Date {
+  if time.days_between(@first, today) > 0 { today } else { @first }
+}
+
+fn Way.next_visit(self, today: Date) -> Int { @day_of(@opening(today)).ceil_div(@base) * @base }
+
+// Whether the dates that were listed still stand. They do unless an interval has altered, a visit has
+// gone by that wasn't listed, or a job would be late.
+pub fn Way.holds(self, ladder: Ladder, dues: [Date], today: Date) -> Bool {
+  if @base != ladder.base() or @day_of(@first) < 0 or @day_of(@first) % @base != 0 { return false }
+  if time.days_between(today, @first) > @base { return false }
+  for i, item in ladder.placed {
+    if not @slots.any(slot => @serves(slot, item, dues[i], today)) { return false }
+  }
+
+  true
+}
+
+fn Way.serves(self, slot: Slot, item: Placed, due: Date, today: Date) -> Bool {
+  slot.id == item.job.id
+    and slot.interval == item.interval
+    and @next_visit(today) <= @day_of(slot.date) <= @day_of(due)
+}
+
+// The visits from today on. The next one can't be after any due day.
+pub fn Way.route(self, ladder: Ladder, dues: [Date], today: Date) -> Route {
+  Route(ladder, @next_visit(today), days_from(@start, dues))
+}
+
+// Notes each job's interval and next visit, for `holds` to go by.
+pub fn Way.book(edit self, ladder: Ladder, dues: [Date], today: Date) {
+  route = @route(ladder, dues, today)
+  @slots = route.stops.map(stop => Slot {
+    id: stop.item.job.id,
+    interval: stop.item.interval,
+    date: days_after(@start, stop.next_visit(route.from)),
+  })
+}
