@@ -11,8 +11,9 @@ import ./entry { BusField }
 import ./examples { Example, is_ready_made }
 import ./ladder { Interval }
 import ./logbook { Logbook }
-import ./logging { brought_back, caught_up, start_over }
+import ./logging { brought_back, caught_up, start_from, start_over }
 import ./plan { plan_for }
+import ./record_draft { RecordDraft }
 import ./sheet { Sheet }
 import ./words
 
@@ -89,6 +90,15 @@ pub fn prefer_weeks(is_preferred: Bool) {
 
 pub fn start_on(date: Date?) {
   change(it => if it.start != date { start_over(edit it, date, calendar.today) })
+}
+
+pub fn record_draft() -> RecordDraft {
+  newest = newest_sheet()
+  RecordDraft.of(newest.in_service?.record, newest.jobs)
+}
+
+pub fn save_record(draft: RecordDraft) {
+  change(it => start_from(edit it, draft.to_record(it.jobs, it.bus.usage, calendar.today)))
 }
 
 // The mechanic says that the bus has had all of this plan's visits since the start.

@@ -65,6 +65,14 @@ pub fn Record.entry_for(self, job: Job) -> JobRecord {
   @entries.first_where(entry => entry.id == job.id) else JobRecord { id: job.id }
 }
 
+// A record that the job will take from a larger one again is left out, so that correcting that one
+// corrects both.
+pub fn Record.for_form(self, job: Job, jobs: Jobs) -> Readings? {
+  entry = @entry_for(job)
+  is_from_larger = jobs.around(job) is some(large) and @entry_for(large).last() == entry.taken
+  if entry.visit is none and is_from_larger { entry.entered } else { entry.last() }
+}
+
 // It's none if the job has no record.
 fn Record.due(self, job: Job, usage: Usage) -> Due? {
   entry = @entry_for(job)

@@ -7,14 +7,18 @@ import time { Date }
 import extra/data_table
 import ../calendar
 import ../costs { Service }
-import ../diary { Booking, as_spreadsheet, dates_for }
+import ../diary { Booking, as_spreadsheet, dates_for, joined_visits }
 import ../garage
+import ../in_service { InService }
 import ../jobs { Money }
 import ../logbook { Overrun }
 import ../plan { Plan }
+import ../record_draft { RecordDraft }
 import ../words
+import ./due_table { DueTable }
+import ./record_dialog { RecordDialog }
 
-data VisitRow { date: Date, rung: Size, jobs: Text, bill: Money }
+data VisitRow { date: Date, rung: Size, jobs: Text, catch_ups: Text, bill: Money }
 VisitRow is fields.Fields
 
 const columns: List<data_table.Column> = [
@@ -25,22 +29,43 @@ const columns: List<data_table.Column> = [
 ]
 
 pub view Diary(plan: Plan) {
-  <section class="panel diary" tabindex="-1" class.unset={garage.sheet.start is none}>
+  var editing: RecordDraft? = none
+
+  live is_unset = garage.sheet.start is none and garage.sheet.in_service is none
+
+  <section class="panel diary" tabindex="-1" class.unset={@is_unset}>
     <hgroup>
       <h2>"The coming visits"</h2>
       <p>
-        "The ladder starts from a day when every job is done, and counts on each visit that's "
-        "listed here being made."
+        "The ladder starts from a day when every job is done, or from the bus's service record. It "
+        "counts on each visit that's listed here being made."
       </p>
     </hgroup>
-    <StartForm first={garage.sheet.start else calendar.today}/>
-    if garage.sheet.start is some(start) {
+    <div class="starts">
+      <StartForm first={garage.sheet.start else calendar.today}/>
+      <button on.click={@editing = garage.record_draft()}>"Already in service"</button>
+    </div>
+    if @editing is some(draft) { <RecordDialog start={draft} on.close={@editing = none}/> }
+    if garage.sheet.in_service is some(saved) {
+      <Joined plan={plan} in_service={as_of(calendar.today, saved, plan)}/>
+    } else if garage.sheet.start is some(start) {
       match dates_for(plan, start, garage.sheet.logbook, calendar.today) {
         :listed(bookings) => <Bookings bookings={bookings}/>
         :held_back(overrun) => <HeldBack overrun={overrun} start={start}/>
       }
     }
   </section>
+}
+
+fn as_of(today: Date, take in_service: InService, plan: Plan) -> InService {
+  workload = plan.ladder.workload
+  in_service.go_to(today, workload.jobs, workload.bus.usage, plan.ladder)
+  in_service
+}
+
+view Joined(plan: Plan, in_service: InService) {
+  <DueTable record={in_service.record} workload={plan.ladder.workload}/>
+  <Bookings bookings={joined_visits(plan, in_service)}/>
 }
 
 view HeldBack(overrun: Overrun, start: Date) {
@@ -109,7 +134,14 @@ view Bookings(bookings: List<Booking>) {
           "{locale.date(row.date, :short_weekday)}, {locale.date(row.date)}"
         </span>
         "rung" => <b class="letter rung-{row.rung}">{words.letter(row.rung)}</b>
-        "jobs" => <span class="jobs">{row.jobs}</span>
+        "jobs" => {
+          <span class="jobs">{row.jobs}</span>
+          if row.catch_ups != "" {
+            <span class="catch-up">
+              <span class="badge warning">"Catch-up"</span>" {row.catch_ups}"
+            </span>
+          }
+        }
         else => <span class="bill">{words.price(row.bill)}</span>
       }
     }
@@ -123,12 +155,12 @@ view Bookings(bookings: List<Booking>) {
 }
 
 fn row_for(booking: Booking) -> VisitRow {
-  bill = booking.service.bill
   VisitRow {
     date: booking.date,
     rung: booking.service.rung,
     jobs: main_jobs(booking.service),
-    bill: bill.total,
+    catch_ups: catch_ups(booking),
+    bill: booking.bill().total,
   }
 }
 
@@ -138,4 +170,13 @@ fn main_jobs(service: Service) -> Text {
   names = own.map(line => line.item.job.name).join(", ")
   others = service.bill.lines.size - own.size
   if others == 0 { names } else { "{names} and {others} more" }
+}
+
+// For example, "Major, with Oil free".
+fn catch_ups(booking: Booking) -> Text {
+  bill = booking.own_bill else return ""
+  lines = bill.lines.filter(line => booking.catches_up(line))
+  charged = lines.filter(line => not line.is_included).map(line => line.item.job.name).join(", ")
+  free = lines.filter(line => line.is_included).map(line => line.item.job.name).join(", ")
+  if free == "" { charged } else { "{charged}, with {free} free" }
 }

@@ -1,0 +1,1 @@
+.job { overflow-wrap: anywhere; }

@@ -1,0 +1,34 @@
+// Fills in the service record, and reads back what the page makes of it.
+import test_tabs { BrowserTab, css }
+import ../small_bus { open_with, small_sheet }
+
+// Each pair is a field's label and what's typed there.
+pub fn save_record(tab: BrowserTab, typed: [(Str, Str)]) {
+  tab.click("Already in service")
+  for (field, text) in typed { tab.type(field, text) }
+  tab.click("Save the record")
+}
+
+pub fn open_bus_9() -> BrowserTab {
+  tab = open_with(small_sheet())
+  save_record(tab, [
+    ("Major's last date", "2026-12-01"),
+    ("Oil's last date", "2027-02-01"),
+    ("Brakes' last date", "2026-10-15"),
+  ])
+
+  tab
+}
+
+// For example, "Apr 22, 2027 hours" for each job.
+pub fn dues(tab: BrowserTab) -> List<Text> {
+  (days, reasons) = (tab.texts(css(".due-day")), tab.texts(css(".dues .reason")))
+  List.filled_by(days.size, i => "{days[i]} {reasons[i]}")
+}
+
+// For example, "Mar 14, 2027 B $600" for each visit.
+pub fn visits(tab: BrowserTab) -> List<Text> {
+  (dates, bills) = (tab.texts(css(".date")), tab.texts(css(".diary .bill")))
+  letters = tab.texts(css(".diary .letter"))
+  List.filled_by(dates.size, i => "{dates[i].cut_text(", ").1 else ""} {letters[i]} {bills[i]}")
+}
