@@ -11,7 +11,7 @@ import ./entry { BusField }
 import ./examples { Example, is_ready_made }
 import ./ladder { Interval }
 import ./logbook { Logbook }
-import ./logging { brought_back, caught_up, start_from, start_over }
+import ./logging { brought_back, caught_up, join_on, start_from, start_over }
 import ./plan { plan_for }
 import ./record_draft { RecordDraft }
 import ./sheet { Sheet }
@@ -99,6 +99,12 @@ pub fn record_draft() -> RecordDraft {
 
 pub fn save_record(draft: RecordDraft) {
   change(it => start_from(edit it, draft.to_record(it.jobs, it.bus.usage, calendar.today)))
+}
+
+// With none, it's the cheapest day. Returns false if the day isn't allowed.
+pub fn choose_first_visit(date: Date?) -> Bool {
+  change(it => join_on(edit it, date)) catch _ { return false }
+  true
 }
 
 // The mechanic says that the bus has had all of this plan's visits since the start.

@@ -6,7 +6,7 @@ import ./jobs { Jobs }
 import ./ladder { Ladder }
 import ./limits { Usage }
 import ./record { Record }
-import ./way { Way }
+import ./way { Way, can_be_first }
 
 // There's no `way` until there has been a ladder to join.
 pub data InService { record: Record, way: Way? = none }
@@ -54,6 +54,13 @@ fn InService.settle(edit self, ladder: Ladder) {
   }
 }
 
-pub fn InService.join(edit self, ladder: Ladder, chosen: Date?) {
+// With none, it's the cheapest day. Returns false, and changes nothing, if the day isn't allowed.
+pub fn InService.choose_first_visit(edit self, ladder: Ladder, chosen: Date?) -> Bool {
+  if chosen is some(date) and not can_be_first(date, ladder, @dues(ladder), @record.day) { return false }
+  @join(ladder, chosen)
+  true
+}
+
+fn InService.join(edit self, ladder: Ladder, chosen: Date?) {
   @way = Way(ladder, @dues(ladder), @record.day, chosen)
 }

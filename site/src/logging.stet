@@ -50,6 +50,16 @@ pub fn start_from(edit sheet: Sheet, record: Record) {
   (sheet.start, sheet.logbook, sheet.in_service) = (none, Logbook {}, InService { record })
 }
 
+pub data DayRefused {}
+
+// It does nothing if another tab has taken the record or the ladder away.
+pub fn join_on(edit sheet: Sheet, date: Date?) {
+  ladder = ladder_for(sheet) else return
+  if edit sheet.in_service is some(in_service) and not in_service.choose_first_visit(ladder, date) {
+    fail DayRefused {}
+  }
+}
+
 // Undo may bring back a sheet from an earlier day. The bus has kept to the `replaced` one since.
 pub fn brought_back(take sheet: Sheet, replaced: Sheet, today: Date) -> Sheet {
   day = days_since_start(sheet, today)

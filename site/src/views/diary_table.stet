@@ -16,6 +16,7 @@ import ../plan { Plan }
 import ../record_draft { RecordDraft }
 import ../words
 import ./due_table { DueTable }
+import ./first_visit { FirstVisit }
 import ./record_dialog { RecordDialog }
 
 data VisitRow { date: Date, rung: Size, jobs: Text, catch_ups: Text, bill: Money }
@@ -64,8 +65,13 @@ fn as_of(today: Date, take in_service: InService, plan: Plan) -> InService {
 }
 
 view Joined(plan: Plan, in_service: InService) {
+  live bookings = joined_visits(plan, in_service)
+
   <DueTable record={in_service.record} workload={plan.ladder.workload}/>
-  <Bookings bookings={joined_visits(plan, in_service)}/>
+  if @bookings.first() is some(first) {
+    <FirstVisit first={first.date} in_service={in_service} ladder={plan.ladder}/>
+  }
+  <Bookings bookings={@bookings}/>
 }
 
 view HeldBack(overrun: Overrun, start: Date) {
