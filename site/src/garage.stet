@@ -11,7 +11,7 @@ import ./entry { BusField }
 import ./examples { Example, is_ready_made }
 import ./ladder { Interval }
 import ./logbook { Logbook }
-import ./logging { brought_back, caught_up, join_on, start_from, start_over }
+import ./logging { brought_back, caught_up, join_from_logbook, join_on, known_record, start_from, start_over }
 import ./plan { plan_for }
 import ./record_draft { RecordDraft }
 import ./sheet { Sheet }
@@ -94,12 +94,14 @@ pub fn start_on(date: Date?) {
 
 pub fn record_draft() -> RecordDraft {
   newest = newest_sheet()
-  RecordDraft.of(newest.in_service?.record, newest.jobs)
+  RecordDraft.of(known_record(newest, calendar.today), newest.jobs)
 }
 
 pub fn save_record(draft: RecordDraft) {
   change(it => start_from(edit it, draft.to_record(it.jobs, it.bus.usage, calendar.today)))
 }
+
+pub fn catch_up() { change(it => join_from_logbook(edit it, calendar.today)) }
 
 // With none, it's the cheapest day. Returns false if the day isn't allowed.
 pub fn choose_first_visit(date: Date?) -> Bool {

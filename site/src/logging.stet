@@ -50,6 +50,21 @@ pub fn start_from(edit sheet: Sheet, record: Record) {
   (sheet.start, sheet.logbook, sheet.in_service) = (none, Logbook {}, InService { record })
 }
 
+// What the page knows of when each job was last done, for a sheet that has been `caught_up`.
+pub fn known_record(sheet: Sheet, today: Date) -> Record? {
+  if sheet.in_service is some(in_service) { return in_service.record }
+  if days_since_start(sheet, today) == 0 { return none }
+  Record.of_logbook(sheet.logbook, try sheet.start, today, sheet.jobs)
+}
+
+// It does nothing if another tab has already brought the dates back.
+pub fn join_from_logbook(edit sheet: Sheet, today: Date) {
+  ladder = ladder_for(sheet) else return
+  if sheet.logbook.overrun(ladder) is some(_) and known_record(sheet, today) is some(record) {
+    start_from(edit sheet, record)
+  }
+}
+
 pub data DayRefused {}
 
 // It does nothing if another tab has taken the record or the ladder away.

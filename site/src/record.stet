@@ -5,11 +5,16 @@ import time { Date }
 import ./due { Cause, Due, Readings, days_after, due_for, sooner }
 import ./jobs { Job, Jobs }
 import ./limits { Days, Meter, Usage }
+import ./logbook { Logbook }
 
 // The soonest due day and the shortest limit that a job has had since it was last done, as a
 // lighter day's use doesn't give back the miles that have been run.
 pub data Kept { due: Due, limit: Days }
 pub Kept is Json
+
+fn Kept.since(done_on: Date, limit: Days) -> Kept {
+  Kept { due: Due { date: days_after(done_on, limit), cause: :earlier_limit }, limit }
+}
 
 // `entered` is what the form said of the job, and `taken` is that or a larger job's later record.
 // `visit` is the last listed visit that has had the job since.
@@ -51,6 +56,18 @@ pub fn Record.new(now: Readings, entered: [Readings?], jobs: Jobs, usage: Usage)
   var record = Record { now, day: now.date, entries }
   record.keep_limits(jobs, usage)
   record
+}
+
+// What a logbook that runs from `start` to `today` knows. A job that isn't in it counts from the start.
+pub fn Record.of_logbook(logbook: Logbook, start: Date, today: Date, jobs: Jobs) -> Record {
+  entries = jobs.all.map(job => {
+    logged = logbook.entries.first_where(entry => entry.id == job.id)
+      else return JobRecord { id: job.id, visit: start }
+    visit = days_after(start, logged.done_on)
+    JobRecord { id: job.id, visit, kept: Kept.since(visit, logged.limit) }
+  })
+
+  Record { now: Readings { date: today }, day: today, entries }
 }
 
 // A job has its own record, unless one that includes it has a later one.

@@ -77,9 +77,13 @@ view Joined(plan: Plan, in_service: InService) {
 view HeldBack(overrun: Overrun, start: Date) {
   <p class="alert danger held-back" role="alert">
     "There are no dates, since this plan would leave {overrun.job.name} for "
-    "{words.days(overrun.wait)}, and it can only wait {overrun.limit.with_commas()}. Go back to "
-    "the plan that the bus has kept to, or start again from a day when every job is done."
+    "{words.days(overrun.wait)}, and it can only wait {overrun.limit.with_commas()}. Catch up, "
+    "go back to the plan that the bus has kept to, or start again from a day when every job is done."
   </p>
+  <p class="aside vouch">
+    "To catch up, the bus joins this ladder from the visits that were listed before."
+  </p>
+  <button class="vouch" on.click={garage.catch_up()}>"Catch up"</button>
   <p class="aside vouch">
     "If the bus has had all of this plan's visits since {locale.date(start)}, and these figures "
     "have been true all along, the dates are safe."

@@ -5,6 +5,7 @@ import ../jobs { Job }
 import ../limits { Limits }
 import ../sheet { Sheet }
 import ../small_bus { enter, open_with, sheet_of, small_sheet }
+import ./record_steps { dues, visits }
 
 with test_tabs
 
@@ -227,4 +228,37 @@ test "a start that's long past isn't taken to mean that visits have been made si
   tab.click("Redo")
   tab.reload()
   expect tab.texts(css(".date"))[0] == "Sun, Mar 14, 2027"
+}
+
+test "Catch up joins the ladder from the visits that were listed, as one step" {
+  tab = open_after(141)
+  expect not tab.is_visible("Catch up")
+  enter(tab, "Base interval", "45")
+  expect tab.count(css(".date")) == 0 and tab.is_visible("It has kept to this plan")
+  tab.click("Catch up")
+  expect dues(tab) == ["Dec 29, 2027 months", "Aug 3, 2027 hours", "Jul 29, 2027 miles"]
+  expect visits(tab)[..4] == [
+    "Jul 29, 2027 B $600",
+    "Sep 12, 2027 A $300",
+    "Oct 27, 2027 A $300",
+    "Dec 11, 2027 C $1,400",
+  ]
+
+  tab.click("Undo")
+  expect tab.count(css(".held-back")) == 1 and tab.value("Base interval") == "45"
+}
+
+test "catching up doesn't give back the hours that have been run" {
+  tab = open_after(70)
+  enter(tab, "Miles a day", "50")
+  enter(tab, "Engine hours a day", "5")
+  tab.click("Catch up")
+  expect dues(tab)[1] == "May 20, 2027 an earlier, shorter limit"
+}
+
+test "the record's form opens with the visits that have passed since the dates were set" {
+  tab = open_after(141)
+  tab.click("Already in service")
+  expect ["Major's", "Oil's", "Brakes'"].map(job => tab.value("{job} last date"))
+    == ["2027-03-01", "2027-05-15", "2027-03-01"]
 }
