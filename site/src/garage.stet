@@ -17,7 +17,11 @@ import ./record_draft { RecordDraft }
 import ./sheet { Sheet }
 import ./words
 
-var history = undo.History<Sheet>.new(max_steps: 100)
+// `bus_number` goes up at each New bus or Open, so that Undo can't give one bus another's visits.
+data Step { sheet: Sheet, bus_number: Int }
+
+var history = undo.History<Step>.new(max_steps: 100)
+var bus_number = 0
 
 live store = storage.slot("garage-sheet", Example.city.sheet(), on.outside_change: forget_history())
 
@@ -46,6 +50,8 @@ fn newest_sheet() -> Sheet {
   caught_up(@sheet, calendar.today)
 }
 
+fn newest_step() -> Step { Step { sheet: newest_sheet(), bus_number: @bus_number } }
+
 fn save(next: Sheet) {
   @store.set(next)
   offer_undo.stop()
@@ -53,19 +59,24 @@ fn save(next: Sheet) {
 
 // Saves a change as one step that can be undone. If it fails, nothing changes.
 fn change<E>(make_change: fn(edit Sheet) fails E) fails E {
-  var next = newest_sheet()
-  @history.change(edit next, make_change)
-  save(caught_up(next, calendar.today))
+  var next = newest_step()
+  @history.change(edit next, it => make_change(edit it.sheet))
+  save(caught_up(next.sheet, calendar.today))
+}
+
+fn bring_back(step: Step) {
+  save(brought_back(step.sheet, @sheet, calendar.today, is_same_bus: step.bus_number == @bus_number))
+  @bus_number = step.bus_number
 }
 
 pub fn undo() {
-  var next = newest_sheet()
-  if @history.undo(edit next) { save(brought_back(next, @sheet, calendar.today)) }
+  var next = newest_step()
+  if @history.undo(edit next) { bring_back(next) }
 }
 
 pub fn redo() {
-  var next = newest_sheet()
-  if @history.redo(edit next) { save(brought_back(next, @sheet, calendar.today)) }
+  var next = newest_step()
+  if @history.redo(edit next) { bring_back(next) }
 }
 
 pub fn rename_bus(name: Str) { change(it => it.bus.name = name.trim()) }
@@ -128,5 +139,6 @@ pub fn replace_sheet(next: Sheet, news: Str) {
   // With no change there's no step, and Undo would take back an earlier one.
   if caught_up(next, calendar.today) == newest_sheet() { return }
   change(it => it = next)
+  @bus_number += 1
   offer_undo(news)
 }

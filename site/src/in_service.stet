@@ -54,9 +54,19 @@ fn InService.settle(edit self, ladder: Ladder) {
   }
 }
 
+// For one that Undo has brought back from an earlier day, when the bus has gone by `later` since.
+pub fn InService.take_later(edit self, later: InService, jobs: Jobs) {
+  // The dates that it had are out of date once the bus has had a visit.
+  if later.record.entries.any(entry => entry.has_visit_since(@record.day)) { @way = later.way }
+  @record.take_later(later.record, jobs)
+}
+
 // With none, it's the cheapest day. Returns false, and changes nothing, if the day isn't allowed.
 pub fn InService.choose_first_visit(edit self, ladder: Ladder, chosen: Date?) -> Bool {
-  if chosen is some(date) and not can_be_first(date, ladder, @dues(ladder), @record.day) { return false }
+  if chosen is some(date) and not can_be_first(date, ladder, @dues(ladder), @record.day) {
+    return false
+  }
+
   @join(ladder, chosen)
   true
 }

@@ -1,9 +1,9 @@
-import ./diary { joined_visits }
+import ./diary { dates_for, joined_visits }
 import ./due { Readings }
 import ./examples { Example }
 import ./jobs { Job }
 import ./limits { Limits }
-import ./logging { caught_up, start_from }
+import ./logging { brought_back, caught_up, start_from, start_over }
 import ./plan { plan_for }
 import ./samples { on }
 import ./sheet { Sheet }
@@ -121,4 +121,37 @@ test "a limit is kept once it has stood overnight, and not before" {
 test "a clock that's put back takes back the visits that haven't come" {
   ahead = caught_up(bus_9(), on("2028-03-01"))
   expect visits(ahead) == visits(bus_9())
+}
+
+test "an Undo on a later day keeps the visits that were listed meanwhile" {
+  date = on("2027-03-20")
+  renamed = changed(bus_9(), today, it => it.bus.name = "Old Yellow")
+  expect brought_back(bus_9(), renamed, date) == caught_up(bus_9(), date)
+
+  // Brakes was overdue on this route, so it was done on Mar 1 and is due 100 days later.
+  heavy = changed(bus_9(), today, it => it.bus.usage.miles_a_day = 150)
+  sheet = brought_back(bus_9(), heavy, date)
+  expect sheet.in_service?.record.due_dates(sheet.jobs, sheet.bus.usage)[2] == on("2027-06-09")
+}
+
+test "an Undo on a later day brings back the dates that there were, if none has passed" {
+  other = changed(bus_9(), today, it => it.base = 50)
+  date = on("2027-03-02")
+  expect visits(brought_back(bus_9(), other, date), date) == visits(bus_9())
+}
+
+test "a heavier route isn't forgotten by Undos that go back to the other way of starting" {
+  var dated = small_sheet()
+  start_over(edit dated, today, today)
+  fresh = with_record(small_sheet(), List.filled(3, "2027-03-01"))
+  (first, second) = each((dated, fresh), (fresh, dated))
+  heavy = changed(second, today, it => it.bus.usage.hours_a_day = 20)
+
+  date = on("2027-03-11")
+  sheet = brought_back(first, brought_back(second, heavy, date), date)
+  :planned(plan) = plan_for(sheet) else panic("there's no plan")
+  match sheet.in_service {
+    some(in_service) => expect in_service.dues(plan.ladder)[1] == on("2027-04-10")
+    none => expect dates_for(plan, today, sheet.logbook, date) is :held_back(_)
+  }
 }

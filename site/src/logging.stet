@@ -76,10 +76,25 @@ pub fn join_on(edit sheet: Sheet, date: Date?) {
 }
 
 // Undo may bring back a sheet from an earlier day. The bus has kept to the `replaced` one since.
-pub fn brought_back(take sheet: Sheet, replaced: Sheet, today: Date) -> Sheet {
+pub fn brought_back(take sheet: Sheet, replaced: Sheet, today: Date, is_same_bus: Bool = true) -> Sheet {
+  if sheet.in_service is some(before) {
+    var in_service = before
+    if is_same_bus and today > before.record.day {
+      newest = caught_up(replaced, today)
+      if known_record(newest, today) is some(record) {
+        in_service.take_later(InService { record, way: newest.in_service?.way }, sheet.jobs)
+      }
+    }
+
+    in_service.record.skip_to(today, sheet.jobs)
+    sheet.in_service = in_service
+    return caught_up(sheet, today)
+  }
+
   day = days_since_start(sheet, today)
   if day > sheet.logbook.day {
-    sheet.logbook.take_limits(caught_up(replaced, today).logbook)
+    newest = caught_up(replaced, today)
+    sheet.logbook.take_limits(newest.in_service?.record.limits_kept() else newest.logbook)
   }
 
   sheet.logbook.skip_to(day, sheet.jobs)

@@ -4,8 +4,8 @@ import json { Json }
 import time { Date }
 import ./due { Cause, Due, Readings, days_after, due_for, sooner }
 import ./jobs { Job, Jobs }
-import ./limits { Days, Meter, Usage }
-import ./logbook { Logbook }
+import ./limits { Days, Meter, Usage, max_days }
+import ./logbook { Entry, Logbook }
 
 // The soonest due day and the shortest limit that a job has had since it was last done, as a
 // lighter day's use doesn't give back the miles that have been run.
@@ -31,6 +31,8 @@ pub JobRecord is Json
 pub fn JobRecord.last(self) -> Readings? {
   if @visit is some(date) { Readings { date } } else { @taken }
 }
+
+pub fn JobRecord.has_visit_since(self, day: Date) -> Bool { @visit is some(date) and date >= day }
 
 fn JobRecord.leads_to(self, now: Readings) -> Bool {
   taken = @taken else return true
@@ -140,12 +142,41 @@ pub fn Record.note_visit(edit self, job: Job, date: Date) {
   @entries.push(entry)
 }
 
+// Takes the visits and the shorter limits that a `later` record of this bus has had since this one's day.
+pub fn Record.take_later(edit self, later: Record, jobs: Jobs) {
+  @entries = jobs.all.map(job => {
+    (entry, newer) = (@entry_for(job), later.entry_for(job))
+    if newer.has_visit_since(@day) { return JobRecord { ..entry, visit: newer.visit, kept: newer.kept } }
+
+    last = entry.last() else return entry
+    kept = newer.kept else return entry
+    own = entry.kept else Kept.since(last.date, max_days)
+    due = if newer.last() == some(last) and later.now == @now {
+      kept.due
+    } else if kept.limit >= own.limit {
+      own.due
+    } else if last.miles is none and last.hours is none {
+      Kept.since(last.date, kept.limit).due
+    } else {
+      // A limit in days doesn't say how much of what was left has been used.
+      Due { date: later.day, cause: :earlier_limit }
+    }
+
+    JobRecord { ..entry, kept: Kept { due: sooner(own.due, due), limit: min(own.limit, kept.limit) } }
+  })
+}
+
+// A logbook with this record's shortest limits, and no visits.
+pub fn Record.limits_kept(self) -> Logbook {
+  Logbook { entries: @entries.filter_map(entry => entry.kept.map(kept => Entry { id: entry.id, done_on: 0, limit: kept.limit })) }
+}
+
 // Goes on to `today` with no visits. It forgets a job that's gone, whose id another may take, and
 // whatever hasn't happened yet, which a clock that was wrong would leave.
 pub fn Record.skip_to(edit self, today: Date, jobs: Jobs) {
   @entries.retain(entry => jobs.get(entry.id) is not none)
   for edit entry in @entries {
-    if entry.visit is some(date) and date >= today { entry.visit = none }
+    if entry.has_visit_since(today) { entry.visit = none }
     if entry.taken is some(taken) and taken.date > today { entry.taken = none }
   }
 

@@ -60,7 +60,7 @@ pub view Diary(plan: Plan) {
 
 fn as_of(today: Date, take in_service: InService, plan: Plan) -> InService {
   workload = plan.ladder.workload
-  in_service.go_to(today, workload.jobs, workload.bus.usage, plan.ladder)
+  in_service.go_to(today, workload.jobs, workload.bus.usage, copy plan.ladder)
   in_service
 }
 

@@ -2,7 +2,9 @@ import csv
 import json
 import test_tabs { BrowserTab, css, open_tab, wait }
 import ../examples { Example }
-import ../small_bus { choose_file, enter, figures, open_with, small_sheet }
+import ../jobs { Job }
+import ../limits { Limits }
+import ../small_bus { sheet_of, choose_file, enter, figures, open_with, small_sheet }
 import ../words
 import ./record_steps { dues, open_bus_9, save_record, visits }
 
@@ -193,4 +195,23 @@ test "a job's record doesn't go to one that another tab has put in its place" {
     "Brakes' last date is for a job that has changed elsewhere.",
   )
   expect tab.stored(:local, "garage-sheet") == other
+}
+
+test "an Undo on a later day counts this bus's visits, and not those of one that was opened since" {
+  tab = open_with(sheet_of([Job { id: 1, name: "Wash", limits: Limits { miles: 500 }, price: 5 }]))
+  save_record(tab, [])
+  is_another_bus = each(false, true)
+  if is_another_bus {
+    twin = tab.stored(:local, "garage-sheet") else panic("it's saved")
+    choose_file(tab, "bus-10.json", twin.replace("Bus 9", "Bus 10"))
+    tab.click("Replace it")
+  } else {
+    enter(tab, "Bus name", "Bus 10")
+  }
+
+  wait(24h)
+  expect dues(tab) == ["Mar 6, 2027 miles"]
+  tab.click("Undo")
+  expect tab.value("Bus name") == "Bus 9"
+  expect dues(tab) == [if is_another_bus { "Mar 2, 2027 no record" } else { "Mar 6, 2027 miles" }]
 }
