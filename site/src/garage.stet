@@ -11,7 +11,9 @@ import ./entry { BusField }
 import ./examples { Example, is_ready_made }
 import ./ladder { Interval }
 import ./logbook { Logbook }
-import ./logging { brought_back, caught_up, join_from_logbook, join_on, known_record, start_from, start_over }
+import ./logging {
+  brought_back, caught_up, join_from_logbook, join_on, known_record, start_from, start_over,
+}
 import ./plan { plan_for }
 import ./record_draft { RecordDraft }
 import ./sheet { Sheet }
@@ -65,7 +67,9 @@ fn change<E>(make_change: fn(edit Sheet) fails E) fails E {
 }
 
 fn bring_back(step: Step) {
-  save(brought_back(step.sheet, @sheet, calendar.today, is_same_bus: step.bus_number == @bus_number))
+  save(
+    brought_back(step.sheet, @sheet, calendar.today, is_same_bus: step.bus_number == @bus_number)
+  )
   @bus_number = step.bus_number
 }
 

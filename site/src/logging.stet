@@ -17,8 +17,8 @@ fn ladder_for(sheet: Sheet) -> Ladder? {
   if plan_for(sheet) is :planned(plan) { plan.ladder } else { none }
 }
 
-// Adds the visits that have passed. This has to be done before the plan changes. After that, it joins
-// the ladder again if a working bus has to.
+// Adds the visits that have passed. This has to be done before the plan changes. After that, it
+// joins the ladder again if a working bus has to.
 pub fn caught_up(take sheet: Sheet, today: Date) -> Sheet {
   if sheet.in_service is some(before) {
     var in_service = before
@@ -60,7 +60,7 @@ pub fn known_record(sheet: Sheet, today: Date) -> Record? {
 // It does nothing if another tab has already brought the dates back.
 pub fn join_from_logbook(edit sheet: Sheet, today: Date) {
   ladder = ladder_for(sheet) else return
-  if sheet.logbook.overrun(ladder) is some(_) and known_record(sheet, today) is some(record) {
+  if sheet.logbook.overrun(ladder) is not none and known_record(sheet, today) is some(record) {
     start_from(edit sheet, record)
   }
 }
@@ -76,7 +76,12 @@ pub fn join_on(edit sheet: Sheet, date: Date?) {
 }
 
 // Undo may bring back a sheet from an earlier day. The bus has kept to the `replaced` one since.
-pub fn brought_back(take sheet: Sheet, replaced: Sheet, today: Date, is_same_bus: Bool = true) -> Sheet {
+pub fn brought_back(
+  take sheet: Sheet,
+  replaced: Sheet,
+  today: Date,
+  is_same_bus: Bool = true,
+) -> Sheet {
   if sheet.in_service is some(before) {
     var in_service = before
     if is_same_bus and today > before.record.day {

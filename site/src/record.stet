@@ -60,7 +60,8 @@ pub fn Record.new(now: Readings, entered: [Readings?], jobs: Jobs, usage: Usage)
   record
 }
 
-// What a logbook that runs from `start` to `today` knows. A job that isn't in it counts from the start.
+// What a logbook that runs from `start` to `today` knows. A job that isn't in it counts from the
+// start.
 pub fn Record.of_logbook(logbook: Logbook, start: Date, today: Date, jobs: Jobs) -> Record {
   entries = jobs.all.map(job => {
     logged = logbook.entries.first_where(entry => entry.id == job.id)
@@ -142,11 +143,14 @@ pub fn Record.note_visit(edit self, job: Job, date: Date) {
   @entries.push(entry)
 }
 
-// Takes the visits and the shorter limits that a `later` record of this bus has had since this one's day.
+// Takes the visits and the shorter limits that a `later` record of this bus has had since this
+// one's day.
 pub fn Record.take_later(edit self, later: Record, jobs: Jobs) {
   @entries = jobs.all.map(job => {
     (entry, newer) = (@entry_for(job), later.entry_for(job))
-    if newer.has_visit_since(@day) { return JobRecord { ..entry, visit: newer.visit, kept: newer.kept } }
+    if newer.has_visit_since(@day) {
+      return JobRecord { ..entry, visit: newer.visit, kept: newer.kept }
+    }
 
     last = entry.last() else return entry
     kept = newer.kept else return entry
@@ -162,13 +166,22 @@ pub fn Record.take_later(edit self, later: Record, jobs: Jobs) {
       Due { date: later.day, cause: :earlier_limit }
     }
 
-    JobRecord { ..entry, kept: Kept { due: sooner(own.due, due), limit: min(own.limit, kept.limit) } }
+    JobRecord {
+      ..entry,
+      kept: Kept { due: sooner(own.due, due), limit: min(own.limit, kept.limit) },
+    }
   })
 }
 
 // A logbook with this record's shortest limits, and no visits.
 pub fn Record.limits_kept(self) -> Logbook {
-  Logbook { entries: @entries.filter_map(entry => entry.kept.map(kept => Entry { id: entry.id, done_on: 0, limit: kept.limit })) }
+  Logbook {
+    entries: @entries.filter_map(entry => entry.kept.map(kept => Entry {
+      id: entry.id,
+      done_on: 0,
+      limit: kept.limit,
+    })),
+  }
 }
 
 // Goes on to `today` with no visits. It forgets a job that's gone, whose id another may take, and

@@ -70,7 +70,9 @@ pub fn RecordDraft.to_record(self, jobs: Jobs, usage: Usage, today: Date) -> Rec
   Record(now, entered, jobs, usage)
 }
 
-fn Row.is_for(self, job: Job) -> Bool { @job is some(own) and own.id == job.id and own.name == job.name }
+fn Row.is_for(self, job: Job) -> Bool {
+  @job is some(own) and own.id == job.id and own.name == job.name
+}
 
 // A reading that can't be read is never just dropped, since the job could then run past its limit.
 fn Row.reading(self, part: Part) -> Reading? {
@@ -84,8 +86,12 @@ fn Row.to_readings(self, now: Row, today: Date) -> Readings? {
   if @date is some(date) and date > today { fail @mistake(:date, "can't be in the future.") }
   for part in [Part.miles, Part.hours] {
     then = @reading(part) else continue
-    if @date is none { fail @mistake(:date, "is needed, since the job has a reading.") }
-    reading = now.reading(part) else fail now.mistake(part, "can't be blank, since {@label(part)} isn't.")
+    if @date is none {
+      fail @mistake(:date, "is needed, since the job has a reading.")
+    }
+
+    reading =
+      now.reading(part) else fail now.mistake(part, "can't be blank, since {@label(part)} isn't.")
     if reading < then {
       fail @mistake(part, "can't be more than today's, which is {reading.with_commas()}.")
     }

@@ -10,7 +10,13 @@ fn is_inside(small: Job, large: Job, jobs: Jobs) -> Bool {
 }
 
 // So many visits, of which the first is on day `first` and is the pattern's visit number `place`.
-pub fn slow_visits(ladder: Ladder, dues: [Int], first: Int, place: Int, count: Int) -> List<SlowVisit> {
+pub fn slow_visits(
+  ladder: Ladder,
+  dues: [Int],
+  first: Int,
+  place: Int,
+  count: Int,
+) -> List<SlowVisit> {
   (base, jobs) = (ladder.base(), ladder.workload.jobs)
   var due = dues.list(), visits = List<SlowVisit>()
   for number in 0..count {
@@ -18,7 +24,9 @@ pub fn slow_visits(ladder: Ladder, dues: [Int], first: Int, place: Int, count: I
     var needed = List<Job>()
     for i, item in ladder.placed {
       expect due[i] >= day
-      if (place + number) * base % item.interval == 0 or due[i] < day + base { needed.push(item.job) }
+      if (place + number) * base % item.interval == 0 or due[i] < day + base {
+        needed.push(item.job)
+      }
     }
 
     var visit = SlowVisit { day, jobs: [], total: ladder.workload.bus.visit_cost }
@@ -36,8 +44,8 @@ pub fn slow_visits(ladder: Ladder, dues: [Int], first: Int, place: Int, count: I
   visits
 }
 
-// Tries every first day in `firsts`, with every visit of the pattern. It gives the days of the first
-// visit and of the first largest service.
+// Tries every first day in `firsts`, with every visit of the pattern. It gives the days of the
+// first visit and of the first largest service.
 pub fn slow_cheapest(ladder: Ladder, dues: [Int], firsts: [Int]) -> (Int, Int) {
   (base, cycle) = (ladder.base(), ladder.cycle())
   fresh = ladder.placed.map(item => Int(item.limit))

@@ -34,7 +34,9 @@ pub fn all_limits(limits: Limits) -> Text {
   Meter.all.filter_map(meter => limits.on(meter).map(amount => limit(amount, meter))).join(" or ")
 }
 
-pub fn possessive(name: Str) -> Text { if name.ends_with("s") { "{name}'" } else { "{name}'s" } }
+pub fn possessive(name: Str) -> Text {
+  if name.ends_with("s") { "{name}'" } else { "{name}'s" }
+}
 
 // A bus's name as the start of a file's name.
 pub fn file_stem(name: Str) -> Text {

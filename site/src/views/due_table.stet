@@ -47,13 +47,20 @@ fn row_for(job: Job, record: Record, workload: Workload) -> DueRow {
     :in_time(cause) => ("", describe(cause))
   }
 
-  DueRow { id: job.id, job: job.name, last: record.entry_for(job).last()?.date, due: standing.due, reason, mark }
+  DueRow {
+    id: job.id,
+    job: job.name,
+    last: record.entry_for(job).last()?.date,
+    due: standing.due,
+    reason,
+    mark,
+  }
 }
 
 table describe(cause: Cause) -> Text {
-  :limit(:miles) => "miles"
-  :limit(:hours) => "hours"
+  :limit(:miles)  => "miles"
+  :limit(:hours)  => "hours"
   :limit(:months) => "months"
-  :twenty_years => "twenty years"
-  :earlier_limit => "an earlier, shorter limit"
+  :twenty_years   => "twenty years"
+  :earlier_limit  => "an earlier, shorter limit"
 }
