@@ -46,6 +46,12 @@ fn InService.make_visits(edit self, ladder: Ladder, today: Date) {
 
 // Joins the ladder again, unless the dates that were listed still stand.
 fn InService.settle(edit self, ladder: Ladder) {
+  claim identical(@record, old @record)
+  claim @way is some(way) and way.holds(ladder, @dues(ladder), @record.day)
+  claim if old @way is some(was) and was.holds(ladder, @dues(ladder), @record.day) {
+    @way is some(way) and way.start == was.start and way.first == was.first
+  }
+
   (dues, today) = (@dues(ladder), @record.day)
   if edit @way is some(way) and way.holds(ladder, dues, today) {
     way.book(ladder, dues, today)

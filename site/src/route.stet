@@ -35,9 +35,17 @@ pub type Route {
     }
   }
 
+pub spec fn first_largest(ladder: Ladder, from: Int) -> Int {
+  from.ceil_div(ladder.cycle()) * ladder.cycle()
+}
+
+pub proof fn no_largest_is_sooner(ladder: Ladder, from: Size, day: Int) {
+  claim if day >= from and day % ladder.cycle() == 0 { day >= first_largest(ladder, from) }
+}
+
 // Whether it's the day of a visit, from `from` on, that comes before the first largest service.
 pub spec fn is_on_the_way_in(day: Int, ladder: Ladder, from: Int) -> Bool {
-  day % ladder.base() == 0 and from <= day < from.ceil_div(ladder.cycle()) * ladder.cycle()
+  day % ladder.base() == 0 and from <= day < first_largest(ladder, from)
 }
 
 // `dues` has a day for each job on the ladder.
@@ -73,16 +81,42 @@ fn catch_ups(ladder: Ladder, from: Size, dues: [Size], i: Size) -> List<Size> {
 
   last_chance = dues[i] / ladder.base() * ladder.base()
   if last_chance < item.first_visit_from(from) and days.all(day => day > last_chance) {
+    proof largest_has_every_job(ladder, item, from)
     days.push(last_chance)
   }
 
   days
 }
 
+proof fn largest_has_every_job(ladder: Ladder, item: Placed, from: Size) {
+  require ladder.placed.has(item)
+
+  spec largest = first_largest(ladder, from)
+  claim largest % item.interval == 0 and item.first_visit_from(from) <= largest
+
+  prove ladder.cycle() % item.interval == 0
+  prove largest % item.interval == 0 and largest >= from
+}
+
 // The first day, from `from` on, on which the job is done.
 pub fn Stop.next_visit(self, from: Size) -> Int {
+  claim from <= result <= @item.first_visit_from(from)
+  claim every day in @catch_ups { day < from or result <= day }
+  claim result % @item.interval == 0 or any day in @catch_ups { day == result }
+
   on_ladder = @item.first_visit_from(from)
   min(on_ladder, @catch_ups.filter(day => day >= from).min() else on_ladder)
+}
+
+pub proof fn next_visit_is_in_time(route: Route, stop: Stop) {
+  require route.stops.has(stop)
+
+  spec day = stop.next_visit(route.from)
+  claim route.from <= day <= stop.due and day % route.ladder.base() == 0 and stop.is_done_on(day)
+  claim day <= route.from + route.ladder.cycle() - route.ladder.base()
+
+  prove day % route.ladder.base() == 0 and route.ladder.cycle() % route.ladder.base() == 0
+  prove day < route.from + route.ladder.cycle()
 }
 
 // The last day, from `from` up to but not counting `until`, on which the job is done.
@@ -94,6 +128,39 @@ pub fn Stop.last_visit(self, from: Size, until: Size) -> Int? {
 
 // The whole bill for the visit on `day`, or none if that's just its service's.
 pub fn Route.bill_with_catch_ups(self, day: Size) -> Bill? {
+  claim (result is none) == every stop in @stops { not stop.catch_ups.has(day) }
+
+  // It has the whole service and each job that's caught up, and no job twice.
+  claim if result is some(bill) {
+    every stop in @stops {
+      stop.is_done_on(day) == any line in bill.lines { line.item == stop.item }
+    }
+  }
+
+  claim if result is some(bill) {
+    every later in 0..bill.lines.size {
+      every earlier in 0..later {
+        bill.lines[earlier].item.job.id != bill.lines[later].item.job.id
+      }
+    }
+  }
+
   if not @stops.any(stop => stop.catch_ups.has(day)) { return none }
   bill_of(@ladder, @stops.filter(stop => stop.is_done_on(day)).map(stop => stop.item))
+}
+
+// Even in a catch-up, a large job is never charged for along with a smaller one, however many jobs
+// lie between them. Each job in `nested` is included in the one before it.
+pub proof fn never_charges_for_both(route: Route, day: Size, nested: [Stop]) {
+  require nested.size >= 2 and every stop in nested { route.stops.has(stop) }
+  require every i in 1..nested.size { nested[i - 1].item.job.includes(nested[i].item.job) }
+  require nested[0].is_done_on(day)
+
+  spec small = nested[nested.size - 1]
+  claim small.is_done_on(day)
+  claim if route.bill_with_catch_ups(day) is some(bill) {
+    every line in bill.lines { line.item != small.item or line.charge() == 0 }
+  }
+
+  if nested.size > 2 { never_charges_for_both(route, day, nested[1..]) }
 }

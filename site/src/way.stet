@@ -19,20 +19,23 @@ fn days_from(from: Date, dates: [Date]) -> List<Size> {
   dates.map(date => Size(time.days_between(from, date)))
 }
 
-// The latest that a first visit can be. `dues` has a date for each job on the ladder, here and below.
+// The latest that a first visit can be. `dues` has a date for each job on the ladder, here and
+// below.
 pub fn last_first_day(ladder: Ladder, dues: [Date], today: Date) -> Date {
   days_after(today, longest_wait(ladder, days_from(today, dues)))
 }
 
 pub fn can_be_first(date: Date, ladder: Ladder, dues: [Date], today: Date) -> Bool {
-  claim result == (0 <= time.days_between(today, date) <= ladder.base()
-    and every due in dues { time.days_between(date, due) >= 0 })
+  claim result
+    == (0 <= time.days_between(today, date) <= ladder.base()
+      and every due in dues { time.days_between(date, due) >= 0 })
 
   0 <= time.days_between(today, date) <= longest_wait(ladder, days_from(today, dues))
 }
 
 // The cheapest way in. It's from the `chosen` day if that's allowed, and otherwise from any.
 pub fn Way.new(ladder: Ladder, dues: [Date], today: Date, chosen: Date?) -> Way {
+  require dues.size == ladder.placed.size
   claim can_be_first(result.first, ladder, dues, today)
   claim if chosen is some(date) and can_be_first(date, ladder, dues, today) { result.first == date }
   claim result.holds(ladder, dues, today)
@@ -61,9 +64,11 @@ pub fn Way.opening(self, today: Date) -> Date {
 
 fn Way.next_visit(self, today: Date) -> Int { @day_of(@opening(today)).ceil_div(@base) * @base }
 
-// Whether the dates that were listed still stand. They do unless an interval has altered, a visit has
-// gone by that wasn't listed, or a job would be late.
+// Whether the dates that were listed still stand. They do unless an interval has altered, a visit
+// has gone by that wasn't listed, or a job would be late.
 pub fn Way.holds(self, ladder: Ladder, dues: [Date], today: Date) -> Bool {
+  require dues.size == ladder.placed.size
+
   if @base != ladder.base() or @day_of(@first) < 0 or @day_of(@first) % @base != 0 { return false }
   if time.days_between(today, @first) > @base { return false }
   for i, item in ladder.placed {
@@ -81,11 +86,20 @@ fn Way.serves(self, slot: Slot, item: Placed, due: Date, today: Date) -> Bool {
 
 // The visits from today on. The next one can't be after any due day.
 pub fn Way.route(self, ladder: Ladder, dues: [Date], today: Date) -> Route {
+  require @base == ladder.base() and @day_of(@first) >= 0
+  claim result.ladder == ladder and result.from == @next_visit(today)
+  claim dues.size == ladder.placed.size
+  claim every i, stop in result.stops { stop.due == @day_of(dues[i]) }
+
   Route(ladder, @next_visit(today), days_from(@start, dues))
 }
 
 // Notes each job's interval and next visit, for `holds` to go by.
 pub fn Way.book(edit self, ladder: Ladder, dues: [Date], today: Date) {
+  claim identical(self, Way { ..old self, slots: @slots })
+  claim @slots.size == ladder.placed.size
+  claim every i, item in ladder.placed { @serves(@slots[i], item, dues[i], today) }
+
   route = @route(ladder, dues, today)
   @slots = route.stops.map(stop => Slot {
     id: stop.item.job.id,
