@@ -3,6 +3,7 @@ import ./jobs { Job, Money }
 import ./limits { Limits }
 import ./sheet { Sheet }
 import ./small_bus { figures, open_with, sheet_of }
+import ./views/record_steps { open_bus_9 }
 
 with test_tabs
 
@@ -31,6 +32,17 @@ test "the largest bus there can be is planned, and fits a phone" {
   expect not tab.overflows_horizontally(css("html"))
 }
 
+test "the largest bus there can be joins the ladder, and its record fits a phone" {
+  set_time_limit(120s)
+  tab = open_with(largest_sheet())
+  tab.resize(360, 800)
+  tab.click("Already in service")
+  expect not tab.overflows_horizontally(css("dialog"))
+  tab.click("Save the record")
+  expect tab.count(css(".due-day")) == 100 and tab.texts(css(".date"))[0] == "Mon, Mar 1, 2027"
+  expect not tab.overflows_horizontally(css("html"))
+}
+
 test "the example fits every screen" {
   tab = open_tab("/")
   tab.click("Set the dates")
@@ -41,4 +53,9 @@ test "the example fits every screen" {
 test "clicking and typing at random breaks nothing" {
   set_time_limit(120s)
   open_tab("/").run_random_steps(80)
+}
+
+test "nor does it for a bus that's already in service" {
+  set_time_limit(120s)
+  open_bus_9().run_random_steps(80)
 }
