@@ -116,7 +116,6 @@ fn visits_on(route: Route, plan: Plan, start: Date, opening: Date) -> List<Booki
       prove time.days_between(start, date) == day
       prove is_covered(date, plan, start, opening)
       if plain.find_where(booking => booking.date == date) is some(i) {
-        prove day == route.from + i * base
         prove does(bookings[i], stop.item) and bookings[i].date == date
       }
     }
@@ -153,9 +152,6 @@ fn with_catch_ups(plain: [Booking], route: Route, plan: Plan) -> List<Booking> {
     plain.size,
     i => on_route(plain[i], route, plan, route.from + i * plan.ladder.base()),
   )
-  prove every later in 0..bookings.size {
-    every earlier in 0..=later { route.from + earlier * base <= route.from + later * base }
-  }
 
   bookings
 }

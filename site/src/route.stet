@@ -61,6 +61,15 @@ pub fn Route.new(ladder: Ladder, from: Size, dues: [Size]) -> Route {
     catch_ups: catch_ups(ladder, from, dues, i),
   })
 
+  // A job starts from the catch-ups of the one job that includes it.
+  prove every large in 0..stops.size {
+    every small in 0..stops.size {
+      if ladder.placed[large].job.includes(ladder.placed[small].job) {
+        ladder.placed.find_where(item => item.job.includes(ladder.placed[small].job)) == some(large)
+      }
+    }
+  }
+
   Route { ladder, from, stops }
 }
 
@@ -95,7 +104,6 @@ proof fn largest_has_every_job(ladder: Ladder, item: Placed, from: Size) {
   claim largest % item.interval == 0 and item.first_visit_from(from) <= largest
 
   prove ladder.cycle() % item.interval == 0
-  prove largest % item.interval == 0 and largest >= from
 }
 
 // The first day, from `from` on, on which the job is done.
@@ -115,7 +123,6 @@ pub proof fn next_visit_is_in_time(route: Route, stop: Stop) {
   claim route.from <= day <= stop.due and day % route.ladder.base() == 0 and stop.is_done_on(day)
   claim day <= route.from + route.ladder.cycle() - route.ladder.base()
 
-  prove day % route.ladder.base() == 0 and route.ladder.cycle() % route.ladder.base() == 0
   prove day < route.from + route.ladder.cycle()
 }
 
