@@ -20,6 +20,8 @@ pub fn InService.dues(self, ladder: Ladder) -> List<Date> {
 // visits that were listed, of which there were none if it had no ladder.
 pub fn InService.go_to(edit self, today: Date, jobs: Jobs, usage: Usage, ladder: Ladder?) {
   if today > @record.day {
+    // A file may have been written by hand.
+    @record.skip_to(@record.day, jobs)
     if ladder is some(kept_to) { @make_visits(kept_to, today) }
     @record.keep_limits(jobs, usage)
   }

@@ -5,6 +5,7 @@ import ./jobs { Job }
 import ./limits { Limits }
 import ./logging { brought_back, caught_up, start_from, start_over }
 import ./plan { plan_for }
+import ./record { JobRecord }
 import ./samples { on }
 import ./sheet { Sheet }
 import ./small_bus { small_sheet }
@@ -154,4 +155,32 @@ test "a heavier route isn't forgotten by Undos that go back to the other way of 
     some(in_service) => expect in_service.dues(plan.ladder)[1] == on("2027-04-10")
     none => expect dates_for(plan, today, sheet.logbook, date) is :held_back(_)
   }
+}
+
+test "whatever a file says of its record and its dates, no job is left past its due day" (
+  saved: InService,
+  way: Way?,
+) {
+  var sheet = bus_9()
+  sheet.in_service =
+    each(saved, InService { ..sheet.in_service else panic("it has a record"), way })
+  :planned(plan) = plan_for(sheet) else panic("there's no plan")
+  in_service = caught_up(sheet, today).in_service else panic("it has a record")
+  bookings = joined_visits(plan, in_service)
+  for i, due in in_service.dues(plan.ladder) {
+    job = sheet.jobs.all[i]
+    expect bookings.any(it => today <= it.date <= due and it.bill().line_for(job) is not none)
+  }
+}
+
+test "a file's record from after its own day is no record" {
+  entry = JobRecord { id: 1, taken: Readings { date: on("9999-03-04") } }
+  record = Record {
+    now: Readings { date: on("2027-01-01") },
+    day: on("2027-01-01"),
+    entries: [entry],
+  }
+
+  expect visits(Sheet { ..small_sheet(), in_service: InService { record } })[0]
+    == "2027-03-01 C $1,400"
 }

@@ -39,9 +39,10 @@ fn JobRecord.leads_to(self, now: Readings) -> Bool {
   Meter.all.all(meter => taken.leads_to(now, meter))
 }
 
-// `now` has the form's "today" and its readings. The record has the visits before `day`.
+// `now` has the form's "today" and its readings. The record has the visits before `day`. Both
+// need a day before them, for a job that's overdue.
 pub data Record { now: Readings, day: Date, entries: List<JobRecord> }
-  where entries.all(entry => entry.leads_to(now))
+  where now.date.year > 0 and day.year > 0 and entries.all(entry => entry.leads_to(now))
 
 pub Record is Json
 
