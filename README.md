@@ -123,8 +123,12 @@ The ticket left these open.
   moves no date, unless that alters the base or another job's interval.
 - A job with nothing left of a limit is due today, but isn't overdue.
 - Saving the form drops a chosen day. Once visits have passed, choosing a day joins the ladder again.
-- The dates run from the first visit, or from today if that's later.
-- An Undo on a later day keeps the visits that were listed meanwhile, unless they were another bus's.
+- The dates run from the first visit, or from today if that's later. The spreadsheet keeps its four
+  columns, and has "(catch-up)" after each job that's caught up.
+- After **Set the dates**, a job that was added counts from the start, in **Catch up** and in the
+  record's form too.
+- An Undo on a later day that brings back a record keeps the visits that were listed meanwhile, unless
+  they were another bus's.
 
 ## What's proved
 
@@ -155,12 +159,27 @@ For every bus and list of jobs, at the daily use that was entered:
 - There are dates just when every job's next visit comes within its limit of the day that the
   logbook has for it (`logbook.stet`, `diary.stet`). Keeping the logbook true is only tested.
 - The spreadsheet reads back as a heading and a row for each visit that it's given, with the date,
-  the service, the total and every job's name. That's apart from the `'` that keeps a name from
-  running as a formula (`diary.stet`).
+  the service, the total and every job's name, marked just if it's above that service's rung. That's
+  apart from the `'` that keeps a name from running as a formula (`diary.stet`).
 - New bus and Open only replace a bus if the page found no work to lose, or the answer was
   **Replace it**, or it was **Save it first** and the download has been started (`app.stet`).
   Deciding whether there's work to lose, the question's buttons and what's in the file are only
   tested.
+
+For a bus that's already in service:
+
+- From a job's last date and readings, its due day is the last on which it's sure to be inside all of
+  its limits (`due.stet`). The day that's used is today, or else no later than that or than the
+  soonest that was kept for it (`record.stet`). Which record a job takes, keeping it up as visits
+  pass, the limit that's named and the marks are only tested.
+- Each job is on the bill of a listed visit that's no later than its due day. Visits are one base
+  interval apart, each does the whole of a service, and from the first largest service on they do
+  nothing else (`diary.stet`). That the next visit isn't after a due day is checked on every call.
+- A visit with a catch-up has each job at most once. The jobs inside one that it does are done too,
+  at any depth, and are free. The others cost their price (`route.stet`, `bill.stet`). That nothing
+  is caught up needlessly is only tested.
+- A first visit is from today to one base interval away, and no later than any due day. A chosen day
+  is used if it's such a day (`way.stet`).
 
 ## Where the proofs stop
 
@@ -168,8 +187,9 @@ For every bus and list of jobs, at the daily use that was entered:
   and the yearly sums, are checked at run time. So is a saved or opened bus, as it's read.
 - They begin at the sheet, and end at the values that the views are given. Reading the forms, saving
   the sheet, finding today's date and all that's drawn or printed are only tested.
-- They take it that every job was done on the starting date, and at each visit that was listed. The
-  page doesn't know what was really done, or of a change to a plan that was saved with no logbook.
+- They take it that every job was done on the starting date, or as its record says, and at each visit
+  that was listed. The page doesn't know what was really done, or of a change to a plan that was
+  saved with no logbook.
 
 ## What's only tested
 
@@ -180,6 +200,11 @@ For every bus and list of jobs, at the daily use that was entered:
   of four jobs, and that a shorter limit which it names saves money, on sets of six.
 - That no listed visit finds a job past its limit as the plan changes. A bus with three jobs is
   driven through its dates, with generated starts, waits, bases, daily miles and Undos.
+- That the way in is the cheapest, with its ties, and has just the catch-ups that it needs. It's
+  compared with every other way in, each taken one visit at a time, on generated sets of five jobs.
+- That a working bus never runs past a limit as its plan changes, and that it joins the ladder again
+  just when it has to. A bus with five jobs is driven from generated records, through changes of base,
+  miles, jobs and first day, and Undos. The ticket's eight cases are tried on the page.
 - The cost and the visits with no ladder. They're compared with a bus that's driven day by day, on
   generated sets of five jobs, and have to equal the ladder's where the limits already make one.
 - The yearly costs, the life thrown away, the chart's bars and each service's count of visits, on
@@ -200,7 +225,9 @@ For every bus and list of jobs, at the daily use that was entered:
 
 It's all in site/src. The rules go from `limits` and `jobs`, through `workload`, `ladder` and `bill`,
 to `costs`, `search` and `plan`, and then `diary` and `bargains`. `logbook` has when each job was last
-done, and `logging` keeps it up. `garage` and `calendar` have the state, and views/ draws it.
+done, and `logging` keeps it up. For a working bus, `due` and `record` give the due days, `way_in`
+finds the cheapest way in, `route` has its catch-ups, and `way` and `in_service` keep it on the
+calendar. `garage` and `calendar` have the state, and views/ draws it.
 A field that changes the sheet as it's left has to wait for `pointer`, or a click can be lost. That
 module uses the browser's `Navigation` port for one thing, which is to click a button that was
 disabled when it was tapped.
@@ -209,7 +236,7 @@ The tables are extra/data_table, and the dialog, menu, toasts, tooltips, shortcu
 and undo history are Stet's too. These parts were left out:
 
 - data_table's grid, for editing jobs in place. A job's fields are checked together and converted to
-  days as they're typed, which suits a form.
+  days as they're typed, which suits a form. So does the service record, which is saved as a whole.
 - data_table, for the list of jobs, the ladder and the bills. They're a list of buttons, a drawing
   and receipts, with nothing to sort.
 - dialog's `confirm`, for the question before a bus is replaced. It has two answers and this has

@@ -37,7 +37,7 @@ pub view RecordDialog(start: RecordDraft, on.close) {
       <h2>"The service record"</h2>
       <p class="aside">
         "Leave blank whatever you don't know. Without readings, a job's miles and hours are worked "
-        "out from the daily use. A job with no date is due today."
+        "out from the daily use. A job with no record is due today."
       </p>
       <Line row={edit @draft.today} mistake={@mistake}/>
       for i in 0..@draft.rows.size { <Line row={edit @draft.rows[i]} mistake={@mistake}/> }
