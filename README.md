@@ -122,13 +122,14 @@ The ticket left these open.
 - A job is late if the visit that was listed for it would come after its new due day. Removing a job
   moves no date, unless that alters the base or another job's interval.
 - A job with nothing left of a limit is due today, but isn't overdue.
-- Saving the form drops a chosen day. Once visits have passed, choosing a day joins the ladder again.
+- Saving the form drops a chosen day. Once visits have passed, choosing a day joins the ladder
+  again.
 - The dates run from the first visit, or from today if that's later. The spreadsheet keeps its four
   columns, and has "(catch-up)" after each job that's caught up.
 - After **Set the dates**, a job that was added counts from the start, in **Catch up** and in the
   record's form too.
-- An Undo on a later day that brings back a record keeps the visits that were listed meanwhile, unless
-  they were another bus's.
+- An Undo on a later day that brings back a record keeps the visits that were listed meanwhile,
+  unless they were another bus's.
 
 ## What's proved
 
@@ -168,8 +169,8 @@ For every bus and list of jobs, at the daily use that was entered:
 
 For a bus that's already in service:
 
-- From a job's last date and readings, its due day is the last on which it's sure to be inside all of
-  its limits (`due.stet`). The day that's used is today, or else no later than that or than the
+- From a job's last date and readings, its due day is the last on which it's sure to be inside all
+  of its limits (`due.stet`). The day that's used is today, or else no later than that or than the
   soonest that was kept for it (`record.stet`). Which record a job takes, keeping it up as visits
   pass, the limit that's named and the marks are only tested.
 - Each job is on the bill of a listed visit that's no later than its due day. Visits are one base
@@ -187,9 +188,9 @@ For a bus that's already in service:
   and the yearly sums, are checked at run time. So is a saved or opened bus, as it's read.
 - They begin at the sheet, and end at the values that the views are given. Reading the forms, saving
   the sheet, finding today's date and all that's drawn or printed are only tested.
-- They take it that every job was done on the starting date, or as its record says, and at each visit
-  that was listed. The page doesn't know what was really done, or of a change to a plan that was
-  saved with no logbook.
+- They take it that every job was done on the starting date, or as its record says, and at each
+  visit that was listed. The page doesn't know what was really done, or of a change to a plan that
+  was saved with no logbook.
 
 ## What's only tested
 
@@ -203,8 +204,8 @@ For a bus that's already in service:
 - That the way in is the cheapest, with its ties, and has just the catch-ups that it needs. It's
   compared with every other way in, each taken one visit at a time, on generated sets of five jobs.
 - That a working bus never runs past a limit as its plan changes, and that it joins the ladder again
-  just when it has to. A bus with five jobs is driven from generated records, through changes of base,
-  miles, jobs and first day, and Undos. The ticket's eight cases are tried on the page.
+  just when it has to. A bus with five jobs is driven from generated records, through changes of
+  base, miles, jobs and first day, and Undos. The ticket's eight cases are tried on the page.
 - The cost and the visits with no ladder. They're compared with a bus that's driven day by day, on
   generated sets of five jobs, and have to equal the ladder's where the limits already make one.
 - The yearly costs, the life thrown away, the chart's bars and each service's count of visits, on

@@ -21,6 +21,9 @@ pub fn bill_for(ladder: Ladder, day: Size) -> Bill {
   claim result.lines.map(line => line.item)
     == ladder.placed.filter(item => day % item.interval == 0)
 
+  // So all that `bill_of` claims of the charges holds for it.
+  claim result == bill_of(ladder, ladder.placed.filter(item => day % item.interval == 0))
+
   bill_of(ladder, ladder.placed.filter(item => item.is_done_on(day)))
 }
 
