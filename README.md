@@ -109,9 +109,6 @@ The owner has settled these.
   limit until it's next done.
 - The form reopens with each job's latest record or visit. On a later day, today's readings are
   blank. Saving starts afresh from what it says, and **Set the dates** drops the record.
-
-The ticket left these open.
-
 - Records are taken from larger jobs as the form is saved. A job that's added to a larger one later
   doesn't get its record, since it may not have been part of it then. Saving the form again says
   that it was.
