@@ -128,6 +128,29 @@ The owner has settled these.
 - An Undo on a later day that brings back a record keeps the visits that were listed meanwhile,
   unless they were another bus's.
 
+## Miles and engine hours
+
+Under its days, each service's card has round figures to call the bus in by, such as "or 5,000 mi or
+425 h, whichever comes first". They count from the last visit that did that service or a larger one.
+
+7. **Each service's miles and hours are the same multiple of A's as its days are.**
+
+The owner has settled these.
+
+- **A's figure** is the base interval, times the daily use, times the days it runs a week, divided by
+  7. That's rounded to the nearest 500 miles or 25 hours, and a half goes up. If it's under 500 miles
+  or 25 hours before rounding, it just loses its fraction.
+- A meter is left off every card if no job has a limit on it, or A's figure is 0. With both left off,
+  there's no line.
+- The figures follow each change of plan. A service record doesn't alter them, and they aren't saved.
+  They don't alter the ladder, the costs, the bills, the dates or the spreadsheet.
+
+**One departure from the ticket, for the owner to confirm.** Rounding up can break rule 1. At 85
+miles a day on a base of 50 days, A's 4,250 miles would become 4,500, which is too late for a job
+with a limit of 4,300. Larger services multiply the excess. So where rounding up would put any job
+past its limit on that meter, A's figure is rounded down instead, here to 4,000, and the larger
+services follow it. Everywhere else it's the ticket's figure.
+
 ## What's proved
 
 For every bus and list of jobs, at the daily use that was entered:
