@@ -15,6 +15,16 @@ pub view Method() {
         "waits for the highest rung that it can."
       </li>
       <li>
+        <b>"A service's miles and hours "</b>
+        "are for calling a busy bus in sooner, and count from the last visit that did that service "
+        "or a larger one. A's figure is the base interval, times the daily use, times the days it "
+        "runs a week, divided by 7. That's rounded to the nearest 500 miles or 25 hours, and a half "
+        "goes up, but it's rounded down if going up would put any job past its limit. Under 500 "
+        "miles or 25 hours, it just loses its fraction. Each larger service has A's figure times "
+        "the number of base intervals in its own. A meter is left off if no job has a limit on it, "
+        "or A's figure is 0."
+      </li>
+      <li>
         <b>"A visit is paid for once, "</b>
         "however many jobs it has. A job that's included in a larger one is free when that's done."
       </li>

@@ -1,12 +1,10 @@
 import csv
 import json
 import test_tabs { BrowserTab, css, open_tab, wait }
-import ../examples { Example }
 import ../jobs { Job }
 import ../limits { Limits }
 import ../small_bus { sheet_of, choose_file, enter, figures, open_with, small_sheet }
-import ../words
-import ./record_steps { dues, open_bus_9, save_record, visits }
+import ./record_steps { dues, open_bus_9, open_city, save_record, visits }
 
 with test_tabs
 
@@ -92,20 +90,6 @@ test "a job that's overdue, or has no record, is caught up today" {
   // Oil had only taken Major's record, so it doesn't keep one that turns out to be wrong.
   save_record(tab, [("Major's last date", "2027-01-01")])
   expect dues(tab)[1] == "Mar 22, 2027 hours"
-}
-
-fn open_city(engine_service: Str, others: Str) -> BrowserTab {
-  tab = open_tab("/")
-  tab.click("Already in service")
-  for job in Example.city.sheet().jobs.all {
-    tab.type(
-      "{words.possessive(job.name)} last date",
-      if job.name == "Engine service" { engine_service } else { others },
-    )
-  }
-
-  tab.click("Save the record")
-  tab
 }
 
 fn first_d(tab: BrowserTab) -> Text? { visits(tab).first_where(visit => visit.contains(" D ")) }

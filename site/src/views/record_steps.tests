@@ -1,6 +1,8 @@
 // Fills in the service record, and reads back what the page makes of it.
-import test_tabs { BrowserTab, css }
+import test_tabs { BrowserTab, css, open_tab }
+import ../examples { Example }
 import ../small_bus { open_with, small_sheet }
+import ../words
 
 // Each pair is a field's label and what's typed there.
 pub fn save_record(tab: BrowserTab, typed: [(Str, Str)]) {
@@ -17,6 +19,21 @@ pub fn open_bus_9() -> BrowserTab {
     ("Brakes' last date", "2026-10-15"),
   ])
 
+  tab
+}
+
+// The city example, with one last date for Engine service and another for the other jobs.
+pub fn open_city(engine_service: Str, others: Str) -> BrowserTab {
+  tab = open_tab("/")
+  tab.click("Already in service")
+  for job in Example.city.sheet().jobs.all {
+    tab.type(
+      "{words.possessive(job.name)} last date",
+      if job.name == "Engine service" { engine_service } else { others },
+    )
+  }
+
+  tab.click("Save the record")
   tab
 }
 

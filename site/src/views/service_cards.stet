@@ -1,8 +1,10 @@
 // A checklist and a bill for each service.
 import ../bargains { bargain_on }
 import ../bill { Line }
+import ../call_in { Gauge, call_in_at }
 import ../costs { Service }
 import ../jobs { Job }
+import ../ladder { Ladder }
 import ../plan { Plan }
 import ../words
 
@@ -13,9 +15,7 @@ pub view ServiceCards(plan: Plan) {
       <p>"When two services fall on one day, only the larger is done and billed."</p>
     </hgroup>
     <div class="cards">
-      for service in plan.services {
-        <ServiceCard service={service} visits={plan.ladder.cycle() / plan.ladder.base()}/>
-      }
+      for service in plan.services { <ServiceCard service={service} ladder={plan.ladder}/> }
     </div>
     for job in plan.ladder.workload.jobs.all { <BargainNote plan={plan} job={job}/> }
   </section>
@@ -39,13 +39,20 @@ view BargainNote(plan: Plan, job: Job) {
   </p>
 }
 
-// `visits` is how many there are in one turn of the ladder.
-view ServiceCard(service: Service, visits: Int) {
+view ServiceCard(service: Service, ladder: Ladder) {
+  live visits = ladder.cycle() / ladder.base()
+  live figures = Gauge.all.filter_map(gauge => {
+    call_in_at(ladder, service.interval, gauge).map(figure => words.limit(figure, gauge.meter))
+  })
+
   <article class="service rung-{service.rung}">
     <header>
       <h3>"{words.letter(service.rung)} service"</h3>
       <p>"Due {words.every_so_often(service.interval)}"</p>
-      <p>"{service.times_a_cycle.with_commas()} of {visits.with_noun("visit", "visits")}"</p>
+      if not @figures.is_empty() {
+        <p class="call-in">"or {@figures.join(" or ")}, whichever comes first"</p>
+      }
+      <p>"{service.times_a_cycle.with_commas()} of {@visits.with_noun("visit", "visits")}"</p>
     </header>
     <dl>
       // The jobs that set this service apart come first.
