@@ -73,3 +73,7 @@ html, body { background: var(--paper); }
   .toolbar, .panel.picker, .panel.method, .panel > header > button { display: none; }
   .panel { break-inside: avoid; }
 }
+
+/* On a narrow screen a visit's row is a card, whose jobs get the room that the rest don't need. */
+.visits td:has(.letter, .bill) { flex: none; min-width: 3.2rem; }
+.visits td:has(.jobs) { flex: 1 1 0; }

@@ -3,7 +3,7 @@ import ./jobs { Job, Money }
 import ./limits { Limits }
 import ./sheet { Sheet }
 import ./small_bus { figures, open_with, sheet_of }
-import ./views/record_steps { open_bus_9 }
+import ./views/record_steps { open_bus_9, visits_fit }
 
 with test_tabs
 
@@ -29,7 +29,7 @@ test "the largest bus there can be is planned, and fits a phone" {
   tab.click("Set the dates")
   expect figures(tab)[0] == "1 day"
   tab.resize(360, 800)
-  expect not tab.overflows_horizontally(css("html"))
+  expect not tab.overflows_horizontally(css("html")) and visits_fit(tab)
 }
 
 test "the largest bus there can be joins the ladder, and its record fits a phone" {
@@ -40,14 +40,14 @@ test "the largest bus there can be joins the ladder, and its record fits a phone
   expect not tab.overflows_horizontally(css("dialog"))
   tab.click("Save the record")
   expect tab.count(css(".due-day")) == 100 and tab.texts(css(".date"))[0] == "Mon, Mar 1, 2027"
-  expect not tab.overflows_horizontally(css("html"))
+  expect not tab.overflows_horizontally(css("html")) and visits_fit(tab)
 }
 
 test "the example fits every screen" {
   tab = open_tab("/")
   tab.click("Set the dates")
-  tab.resize(each(320, 768, 1160), 800)
-  expect not tab.overflows_horizontally(css("html"))
+  tab.resize(each(320, 768, 800, 1160), 800)
+  expect not tab.overflows_horizontally(css("html")) and visits_fit(tab)
 }
 
 test "clicking and typing at random breaks nothing" {

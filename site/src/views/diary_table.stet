@@ -137,7 +137,7 @@ view Bookings(bookings: List<Booking>) {
     )
   }
 
-  <data_table.Table table={@table} label="The coming visits" cards={false}>
+  <data_table.Table class="visits" table={@table} label="The coming visits">
     view cell(row, field) {
       match field {
         "date" => <span class="date">

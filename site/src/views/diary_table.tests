@@ -5,7 +5,7 @@ import ../jobs { Job }
 import ../limits { Limits }
 import ../sheet { Sheet }
 import ../small_bus { enter, open_with, sheet_of, small_sheet }
-import ./record_steps { dues, visits }
+import ./record_steps { dues, open_city, visits, visits_fit }
 
 with test_tabs
 
@@ -85,6 +85,25 @@ test "paper has all of the visits, and not just the page that's on the screen" {
   expect tab.count(css(".date")) == 53
   tab.set_printing(false)
   expect tab.texts(css(".date")) == ["Mon, Feb 14, 2028", "Mon, Feb 21, 2028", "Mon, Feb 28, 2028"]
+}
+
+test "on a phone, all of a visit can be read without scrolling sideways" {
+  tab = open_city("2026-02-20", "2027-02-15")
+  tab.resize(each(320, 360), 800)
+  expect visits(tab)[0] == "Mar 23, 2027 A $1,995"
+  expect tab.texts(css(".diary .jobs"))[0] == "Safety inspection, Chassis lube"
+  expect tab.texts(css(".catch-up"))
+    == ["Catch-up Engine service, with Oil and filter, Fuel filters free"]
+  expect visits_fit(tab)
+}
+
+test "on a phone, the visits can still be sorted and paged through" {
+  tab = open_weekly()
+  tab.resize(360, 800)
+  tab.type(css(".visits select"), "-date")
+  expect tab.texts(css(".date"))[0] == "Mon, Feb 28, 2028"
+  tab.click("Next page")
+  expect tab.texts(css(".date"))[0] == "Mon, Sep 6, 2027" and visits_fit(tab)
 }
 
 test "a page that's left open overnight offers the new day as the start" {

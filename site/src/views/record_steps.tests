@@ -49,3 +49,12 @@ pub fn visits(tab: BrowserTab) -> List<Text> {
   letters = tab.texts(css(".diary .letter"))
   List.filled_by(dates.size, i => "{dates[i].cut_text(", ").1 else ""} {letters[i]} {bills[i]}")
 }
+
+// Whether all that's said of each visit is inside the table's box, with nothing cut off or to
+// scroll to.
+pub fn visits_fit(tab: BrowserTab) -> Bool {
+  box = tab.bounding_box(css(".visits"))
+  parts = tab.bounding_boxes(css(".visits :is(.date, .letter, .jobs, .catch-up, .bill)"))
+  not tab.overflows_horizontally(css("html, .visits, .visits td"))
+    and parts.all(part => box.x <= part.x and part.x + part.width <= box.x + box.width)
+}
