@@ -64,6 +64,7 @@ pub proof fn same_jobs_same_bill(ladder: Ladder, day: Size, other_day: Size) {
 
   claim bill_for(ladder, day) == bill_for(ladder, other_day)
 
+  // Both days pick the same jobs from the ladder, and a bill depends on nothing else.
   filter_same(ladder.placed, item => item.is_done_on(day), item => item.is_done_on(other_day))
 }
 

@@ -113,6 +113,5 @@ proof fn average_is_within_worst(
   claim figure * (days / base) * 100 <= most_running_days(days, days_a_week) * each_day
 
   prove days * days_a_week <= most_running_days(days, days_a_week) * 7
-  prove figure * parts * (days / base) <= base * each_day * days_a_week * (days / base)
   prove base * each_day * days_a_week * (days / base) == days * days_a_week * each_day
 }
