@@ -17,7 +17,8 @@ only been tried in Chromium.
 1. Change the example, or choose **New bus**. Enter a busy day's use, and what it costs to take the
    bus off the road. The examples' figures are made up.
 2. Add each job with its limits and its price. If a larger job covers it, say so under **Included in**.
-3. Read the ladder, each service's bill, and the useful life that each job throws away.
+3. Read the ladder, each service's days, miles, hours and bill, and the useful life that each job
+   throws away.
 4. The cheapest base interval is picked for you. Choose another bar to trade money for fewer visits,
    or keep the visits to one weekday.
 5. Give the date of a visit at which every job is done, and you get the dates of those that follow,
@@ -174,6 +175,10 @@ For every bus and list of jobs, at the daily use that was entered:
   (`plan.stet`).
 - The plan has a service for each rung. The one that it gives for a visit's day is the largest that's
   due, and has exactly that day's bill (`plan.stet`).
+- A's miles and hours are worked out and rounded as above, and are rounded down just where going up
+  would pass a job's limit. Each service's are the same multiple of A's as its days are, and are
+  within the mile and hour limits of every job on its rung. A meter is left off just if no job has a
+  limit on it, or A's figure is 0 (`call_in.stet`).
 - The dated visits are all of the ladder's visits in their span, in order, each with its day's bill.
   In any stretch of those dates that a job couldn't wait out, a listed visit has that job
   (`diary.stet`).
@@ -211,6 +216,8 @@ For a bus that's already in service:
 - They take it that every job was done on the starting date, or as its record says, and at each
   visit that was listed. The page doesn't know what was really done, or of a change to a plan that
   was saved with no logbook.
+- A card's miles and hours are for the plain ladder. They don't know what a working bus's jobs had
+  used before it joined, so until a job is next done, its own limits count from its record.
 
 ## What's only tested
 
@@ -240,15 +247,16 @@ For a bus that's already in service:
   control is tried in Chromium, while the figures and the wide and narrow windows take turns.
 - The page itself. Its tests read back the figures, drawings, bills, dates and spreadsheet of a small
   bus that was worked out by hand, and try mistakes in the forms, Undo, files, printing, two tabs at
-  once, a page that's left open for days and narrow screens.
+  once, a page that's left open for days and narrow screens. They read each card's miles and hours,
+  on paper too, and check that all of a visit can be read at 360 pixels without scrolling sideways.
 
 ## The code
 
 It's all in site/src. The rules go from `limits` and `jobs`, through `workload`, `ladder` and `bill`,
-to `costs`, `search` and `plan`, and then `diary` and `bargains`. `logbook` has when each job was last
-done, and `logging` keeps it up. For a working bus, `due` and `record` give the due days, `way_in`
-finds the cheapest way in, `route` has its catch-ups, and `way` and `in_service` keep it on the
-calendar. `garage` and `calendar` have the state, and views/ draws it.
+to `costs`, `search` and `plan`, and then `diary`, `bargains` and `call_in`. `logbook` has when each
+job was last done, and `logging` keeps it up. For a working bus, `due` and `record` give the due days,
+`way_in` finds the cheapest way in, `route` has its catch-ups, and `way` and `in_service` keep it on
+the calendar. `garage` and `calendar` have the state, and views/ draws it.
 A field that changes the sheet as it's left has to wait for `pointer`, or a click can be lost. That
 module uses the browser's `Navigation` port for one thing, which is to click a button that was
 disabled when it was tapped.
