@@ -115,6 +115,9 @@ fn expect_as_after_enter(figure: Figure, control: Str, screen: Screen, pointer: 
   if is_still_there { expect tab.is_focused(control) == model.is_focused(control) }
 }
 
+// Only a wide screen has it. A narrow one sorts by a select, which has a test of its own.
+fn column_header() -> Text { css(".diary th:last-child button") }
+
 // One control of each kind.
 fn controls() -> List<Text> {
   [
@@ -131,7 +134,7 @@ fn controls() -> List<Text> {
     css(".controls > label"),
     "Use the cheapest",
     "Every job is done on",
-    css(".diary th:last-child button"),
+    column_header(),
     css(".diary [aria-label='Page 4']"),
     css(".diary [aria-label='Page 8']"),
     "Download as a spreadsheet",
@@ -143,7 +146,13 @@ fn controls() -> List<Text> {
 fn try_every_control(pointer: Pointer, turn: Size) {
   figure = Figure.all[(turn + Int(pointer)) % Figure.all.size]
   screen = Screen.all[(turn + Int(pointer)) % Screen.all.size]
-  expect_as_after_enter(figure, controls()[turn], screen, pointer)
+  control = controls()[turn]
+  expect_as_after_enter(
+    figure,
+    control,
+    if control == column_header() { :wide } else { screen },
+    pointer,
+  )
 }
 
 test "a click that leaves a figure does just what it would after Enter" {
@@ -292,7 +301,7 @@ test "a figure that's only been typed is work that New bus asks about" {
 test "a select opens on the new plan, with nothing picked" {
   tab = open_on(:narrow, busy_sheet())
   tab.type("Miles a day", "900")
-  select = each("Sort by", "Rows per page")
+  select = each(css(".panel:has(.life-used) select"), css(".visits select"), "Rows per page")
   before = tab.value(select)
   click_at_bottom(tab, select, screen: :narrow, pointer: each(Pointer.mouse, Pointer.finger))
   expect tab.count(css("select:open")) == 1 and tab.value(select) == before
