@@ -164,29 +164,30 @@ For every bus and list of jobs, at the daily use that was entered:
 - A visit's bill lists just the jobs that are due. When a large job is due, those that it includes
   are too, at any depth, and they're free. Other jobs cost their price, and the total is those prices
   plus one off-road cost (`bill.stet`).
-- No two jobs have the same id, and each costs more than any that it includes. Putting a job in the
-  list changes no other, and is refused only if a price is out of order or the list is full.
+- No two jobs have the same id, and each costs more than any that it includes. Adding or changing a job
+  changes no other, and the list refuses it only if a price is out of order or the list is full.
   Removing one keeps the others, and those that it included stay inside whatever included it
   (`jobs.stet`).
-- The plan's ladder is for the bus and the jobs on the sheet. A plan is refused only if there are no
-  jobs, or one can't last a day (`plan.stet`).
-- The bases that can be chosen are just those that fit, and a chosen one is used if it does. Keeping
-  to one weekday makes the base and every job's interval whole weeks, if every job can wait a week
-  (`plan.stet`).
-- The plan has a service for each rung. The one that it gives for a visit's day is the largest that's
-  due, and has exactly that day's bill (`plan.stet`).
+- The ladder is for the bus and the jobs that were entered. There's always one, unless there are no
+  jobs or a job can't last a day (`plan.stet`).
+- Any base that every job can wait for can be chosen, and no other, and a chosen one is used. Keeping
+  to one weekday narrows that to whole weeks, and so makes every job's interval whole weeks, if every
+  job can wait a week (`plan.stet`).
+- Each rung has a service. A visit gets the largest service that's due, and that service's bill is
+  exactly the day's bill (`plan.stet`).
 - A's miles and hours are worked out and rounded as above, and are rounded down just where going up
   would pass a job's limit. Each service's are the same multiple of A's as its days are, and are
   within the mile and hour limits of every job on its rung. A meter is left off just if no job has a
   limit on it, or A's figure is 0 (`call_in.stet`).
-- The dated visits are all of the ladder's visits in their span, in order, each with its day's bill.
-  In any stretch of those dates that a job couldn't wait out, a listed visit has that job
+- After **Set the dates**, the list has all of the ladder's visits for a year or one turn of the
+  ladder, in order, each with its service. Between its first date and its last, no job waits longer
+  than its limits allow (`diary.stet`).
+- Those dates are given just when every job's next visit is in time, going by the page's notes of
+  when the job was last done and of its shortest limit since (`logbook.stet`, `diary.stet`).
+- The spreadsheet has a heading and a row for each visit that it's given, with the date, the
+  service, the total and every job's name. Just the jobs that aren't part of that service are marked
+  as catch-ups. Names read back unchanged, apart from a `'` that keeps one from running as a formula
   (`diary.stet`).
-- There are dates just when every job's next visit comes within its limit of the day that the
-  logbook has for it (`logbook.stet`, `diary.stet`). Keeping the logbook true is only tested.
-- The spreadsheet reads back as a heading and a row for each visit that it's given, with the date,
-  the service, the total and every job's name, marked just if it's above that service's rung. That's
-  apart from the `'` that keeps a name from running as a formula (`diary.stet`).
 - New bus and Open only replace a bus if the page found no work to lose, or the answer was
   **Replace it**, or it was **Save it first** and the download has been started (`app.stet`).
   Deciding whether there's work to lose, the question's buttons and what's in the file are only
@@ -194,28 +195,37 @@ For every bus and list of jobs, at the daily use that was entered:
 
 For a bus that's already in service:
 
-- From a job's last date and readings, its due day is the last on which it's sure to be inside all
-  of its limits (`due.stet`). The day that's used is today, or else no later than that or than the
-  soonest that was kept for it (`record.stet`). Which record a job takes, keeping it up as visits
-  pass, the limit that's named and the marks are only tested.
-- Each job is on the bill of a listed visit that's no later than its due day. Visits are one base
-  interval apart, each does the whole of a service, and from the first largest service on they do
-  nothing else (`diary.stet`). That the next visit isn't after a due day is checked on every call.
-- A visit with a catch-up has each job at most once. The jobs inside one that it does are done too,
-  at any depth, and are free. The others cost their price (`route.stet`, `bill.stet`). That nothing
-  is caught up needlessly is only tested.
+- The due day that's worked out from a job's last date and readings is the last on which it's sure
+  to be inside all of its limits (`due.stet`). The page never shows a later one, except that an
+  overdue job is due today. Nor does it go past a sooner day that it has noted for the job
+  (`record.stet`). That it shows no sooner day than it has to is only tested. So are which record a
+  job takes, the limit that's named, and the "overdue" and "no record" marks.
+- Each job's next listed visit is no later than its due day. Visits are one base interval apart,
+  each does the whole of a service, and from the first largest service on they do nothing else
+  (`diary.stet`). That the list goes on in the ladder's order, for a year or more, is only tested.
+  That its first visit isn't after any due day is checked on every call.
+- A visit with a catch-up has each job at most once. If it does a large job, it does those inside it
+  too, at any depth, and they're free (`route.stet`). Its other charges and its total come from the
+  same sums as any bill (`bill.stet`). That nothing is caught up needlessly is only tested.
 - A first visit is from today to one base interval away, and no later than any due day. A chosen day
   is used if it's such a day (`way.stet`).
 
 ## Where the proofs stop
 
-- They say nothing about a call that panics. The guards that are left, such as those in the search
-  and the yearly sums, are checked at run time. So is a saved or opened bus, as it's read.
-- They begin at the sheet, and end at the values that the views are given. Reading the forms, saving
-  the sheet, finding today's date and all that's drawn or printed are only tested.
+- **The page's memory of the past is only tested.** That's its notes of each job's last visit and
+  shortest limit, as days pass, the plan changes and Undo is used. The proofs take those notes as
+  true, so no proof says that a job stays inside its limits through a change of plan.
+- **A working bus's steps are proved one by one, and joining them up is only tested.** That covers
+  handing the due days and a chosen first day to the list of visits, and getting a catch-up's
+  charges and total into the table and the spreadsheet.
+- The proofs begin at the bus and jobs as they're stored. Reading the forms, saving, finding today's
+  date and all that's drawn or printed are only tested.
 - They take it that every job was done on the starting date, or as its record says, and at each
-  visit that was listed. The page doesn't know what was really done, or of a change to a plan that
-  was saved with no logbook.
+  visit that was listed. The page doesn't know what was really done, or of changes to a plan that
+  were made before it began to keep those notes.
+- They say nothing about a call that stops with an error. Some sums and ranges, such as those in the
+  search and the yearly costs, are checked as the page runs. So is a saved or opened bus, as it's
+  read.
 - A card's miles and hours are for the plain ladder. They don't know what a working bus's jobs had
   used before it joined, so until a job is next done, its own limits count from its record.
 
@@ -249,6 +259,7 @@ For a bus that's already in service:
   bus that was worked out by hand, and try mistakes in the forms, Undo, files, printing, two tabs at
   once, a page that's left open for days and narrow screens. They read each card's miles and hours,
   on paper too, and check that all of a visit can be read at 360 pixels without scrolling sideways.
+  Printing is tried as the browser starts it, and not by the page's Print button.
 
 ## The code
 
