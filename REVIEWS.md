@@ -99,3 +99,80 @@ I made four slips at once in a scratch copy, and `stet prove` still proved all 1
 catch-up's total was $0, the table and the spreadsheet left catch-ups out of their bills, every due
 day reached the visits 30 days late, and a chosen first day was ignored. README.md now says that
 those steps are only tested.
+
+## January 9, 2027, of 476878a
+
+A second review of the same code, looking where the first didn't. I used the built page in Chromium,
+with real keys and clicks. I tried changing **Included in** after a record, a form left open beside
+another tab, a wrong clock and other time zones, Ctrl+Z, and leaving a base and going back to it.
+
+I found nothing wrong with five-digit years, huge readings, odd job names in the spreadsheet, a saved
+bus that's cut short, printing in dark mode or straight after typing a figure, or the due days on a
+phone. None of 323 bus files, each with one value made odd, stopped the page. I didn't try the first
+review's bugs again, or check what README.md calls proved.
+
+Cases start as above. "The usual record" for Bus 9 has Major on Dec 1, 2026, Oil on Feb 1 and Brakes
+on Oct 15, 2026, so Brakes is due on Mar 14.
+
+### Bugs, worst first
+
+**5. A job that's taken out of a larger one loses what was entered for it, and gets the larger
+job's date and readings.**
+
+- Input: give Bus 9 a record of 52,500 miles today, Major on Feb 15 at 51,100, Oil on Dec 1, 2026 at
+  43,000, and Brakes on Feb 15. Then find that Major doesn't change the oil after all, and set Oil's
+  **Included in** to "No larger job". Open **Already in service**, and save it.
+- Right: the form has Dec 1, 2026 and 43,000 for Oil, as it did just before the change. README.md:
+  "The form shows what was entered for a job, and not the record that it took from a larger one."
+  Saving it makes Oil overdue and lists it today, as happens if Oil was never included.
+- Seen: the form has Feb 15 and 51,100, which nobody entered for Oil, and saving stores those in
+  place of the real ones. Oil has done 9,500 of its 9,000 miles, has no mark, and is listed for
+  May 1, at about 15,600.
+
+**6. A record's form that's left open is saved onto a different bus, or over a newer record.**
+
+- Input: make a file for Bus 10, with Bus 9's jobs, and with Major on May 10, Oil on Dec 20 and
+  Brakes on Oct 5, all in 2026. In a fresh browser, give Bus 9 the usual record, and open its form
+  again. In a second tab, open Bus 10's file and choose **Replace it**. Go back to the first tab, and
+  press **Save the record**.
+- Right: a refusal, as the form already gives when a job has changed elsewhere. Bus 10 keeps its own
+  record, with Major due on Mar 9 and done on Mar 4.
+- Seen: it saves with no warning, and Bus 10 has Bus 9's dates. Its Major is listed for Aug 11, five
+  months past its limit. The form doesn't name its bus, and a fleet's buses have the same jobs.
+- With one bus, too: leave the form open, and in the second tab correct Brakes to Sep 1, 2026, which
+  is overdue. Saving the first form puts Oct 15 back, and the overdue mark goes.
+
+**7. One change while the computer's date is wrong wipes a working bus's record, and the page then
+makes up another.**
+
+- Input: give Bus 9 the usual record. Set the computer's clock back a year, reload, and change the
+  bus's name. Put the clock right, and reload.
+- Right: the usual record, with Brakes due on Mar 14. That's what comes back if nothing is changed
+  meanwhile, and a name has nothing to do with it.
+- Seen: every job was last done on Dec 26, 2026, in the form too, though there was no such visit.
+  Brakes is listed for May 25, at about 22,200 of its 15,000 miles, with no warning. Pressing Undo
+  straight after the change doesn't help.
+- A clock that's ahead loses visits. On Mar 20, change the name with the year set to 2028, and put it
+  right. The visit of Mar 14 is forgotten, Brakes is overdue, and the $600 is listed again.
+- The clocks needn't be wrong. A record of Major and Brakes done on Mar 2, saved to a file in Sydney
+  and opened an hour later in Los Angeles, has "no record" for every job, and a $1,400 visit that day.
+
+### For the owner to decide
+
+All were seen on the page.
+
+10. **Should Ctrl+Z in a date change a figure that's off the screen?** In a window 900 pixels wide,
+    enter 200 for Bus 9's Miles a day. Type Mar 5 in "Every job is done on", and press Ctrl+Z. The
+    date stays, and the browser puts 100 back in Miles a day, out of sight. The plan doesn't change
+    until the next click, on **Set the dates**, which saves the 100. Oil is then listed for May 19,
+    at 15,000 of its 9,000 miles.
+11. **Should looking at another base move a working bus's dates for good?** Give the city example
+    the record of the last ticket's case 7. On May 10, enter a base of 37 and press **Use the
+    cheapest**. The plan is as it was, but every date is a day later, with nothing to say so.
+    Likewise, with the usual record and Mar 10 chosen for Bus 9's first visit, typing 1000 miles a
+    day and then 100 moves that visit to Mar 14.
+12. **Should it be possible to hold on to the base that's the cheapest today?** README.md says that
+    "a chosen base is used for as long as every job can wait for it", but choosing the cheapest one
+    lets go. For Bus 9, enter 56 and then 75, and press **Set the dates**. On Jun 1, an off-road cost
+    of $5,000 moves the base to 80 and takes the dates away. **Keep visits on one weekday** also
+    drops a chosen 56 for 70, though 56 is eight weeks. A test expects both, and README.md has neither.
