@@ -87,6 +87,16 @@ test "paper has all of the visits, and not just the page that's on the screen" {
   expect tab.texts(css(".date")) == ["Mon, Feb 14, 2028", "Mon, Feb 21, 2028", "Mon, Feb 28, 2028"]
 }
 
+// What's on the paper is read by test/print.mjs.
+test "after the Print button, the screen is as it was" {
+  tab = open_weekly()
+  (page, count) = each(("1", 25), ("3", 3))
+  tab.click(css(".diary button", text: page))
+  before = tab.texts(css("main"))
+  tab.click("Print")
+  expect tab.count(css(".date")) == count and tab.texts(css("main")) == before
+}
+
 test "on a phone, all of a visit can be read without scrolling sideways" {
   tab = open_city("2026-02-20", "2027-02-15")
   tab.resize(each(320, 360), 800)
