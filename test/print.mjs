@@ -1,6 +1,6 @@
 #!/usr/bin/env node
-// Prints the built page in Chromium, and reads what was on the paper. A page test can't, since
-// printing is over by the time that a click on Print returns.
+// Paper has every visit, however printing is started and from any page of the table. A page test
+// can't read the paper, since printing is over by the time that a click on Print returns.
 import assert from "node:assert/strict"
 import { spawn } from "node:child_process"
 import { once } from "node:events"
@@ -87,19 +87,38 @@ async function expectSoon(expression, expected) {
   assert.deepEqual(await read(expression), expected)
 }
 
-const click = selector => read(`document.querySelector('${selector}').click()`)
+const click = label => read(`document.querySelector('[aria-label="${label}"]').click()`)
 
-try {
+const waysToPrint = {
+  "the toolbar's button": () => click("Print"),
+  "the browser's own printing": () => send("Page.printToPDF"),
+  "a script": () => read("window.print()"),
+}
+
+// Each print has a tab of its own, since Chromium ignores one that comes soon after another.
+async function openTab() {
+  sessionId = undefined
   const { targetId } = await send("Target.createTarget", { url: "about:blank" })
   sessionId = (await send("Target.attachToTarget", { targetId, flatten: true })).sessionId
   await send("Page.enable")
   await send("Page.addScriptToEvaluateOnNewDocument", { source: spy })
   await send("Page.navigate", { url: `http://127.0.0.1:${server.address().port}/` })
   await expectSoon("window.dates?.()", mondays.slice(0, 25))
+}
 
-  await click("[aria-label=Print]")
-  await expectSoon("papers", [mondays])
-  await expectSoon("dates()", mondays.slice(0, 25))
+try {
+  for (const [way, print] of Object.entries(waysToPrint)) {
+    for (const page of [1, 2, 3]) {
+      console.log(`Printing by ${way}, from page ${page}`)
+      await openTab()
+      for (let turns = 1; turns < page; turns++) await click("Next page")
+      const onScreen = mondays.slice(25 * (page - 1), 25 * page)
+      await expectSoon("dates()", onScreen)
+      await print()
+      await expectSoon("papers", [mondays])
+      await expectSoon("dates()", onScreen)
+    }
+  }
 } finally {
   sessionId = undefined
   await Promise.all([once(chromium, "exit"), send("Browser.close")])
