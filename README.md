@@ -9,7 +9,7 @@ only been tried in Chromium.
 
     stet run --watch    # serves it at http://127.0.0.1:8080
     stet prove          # proves the claims
-    stet test           # runs the tests, some of them in Chromium
+    stet test --scripts # runs the tests, some of them in Chromium
     stet release        # writes the site to site/dist
 
 ## Using it
@@ -259,7 +259,8 @@ For a bus that's already in service:
   bus that was worked out by hand, and try mistakes in the forms, Undo, files, printing, two tabs at
   once, a page that's left open for days and narrow screens. They read each card's miles and hours,
   on paper too, and check that all of a visit can be read at 360 pixels without scrolling sideways.
-  Printing is tried as the browser starts it, and not by the page's Print button.
+- That paper has every visit, and the screen is then as it was. test/print.mjs prints the built page
+  by its button, the browser's own printing and a script, from each page of the table.
 
 ## The code
 
@@ -267,7 +268,7 @@ It's all in site/src. The rules go from `limits` and `jobs`, through `workload`,
 to `costs`, `search` and `plan`, and then `diary`, `bargains` and `call_in`. `logbook` has when each
 job was last done, and `logging` keeps it up. For a working bus, `due` and `record` give the due days,
 `way_in` finds the cheapest way in, `route` has its catch-ups, and `way` and `in_service` keep it on
-the calendar. `garage` and `calendar` have the state, and views/ draws it.
+the calendar. `garage`, `calendar` and `printing` have the state, and views/ draws it.
 A field that changes the sheet as it's left has to wait for `pointer`, or a click can be lost. That
 module uses the browser's `Navigation` port for one thing, which is to click a button that was
 disabled when it was tapped.

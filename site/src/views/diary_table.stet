@@ -13,6 +13,7 @@ import ../in_service { InService }
 import ../jobs { Money }
 import ../logbook { Overrun }
 import ../plan { Plan }
+import ../printing
 import ../record_draft { RecordDraft }
 import ../words
 import ./due_table { DueTable }
@@ -109,27 +110,16 @@ view StartForm(first: Date) {
 
 view Bookings(bookings: List<Booking>) {
   var query = data_table.Query {}
-  var is_printing = false
 
   live rows = bookings.map(row_for)
   live table = data_table.table(
     @rows,
     row => "{row.date}",
     columns,
-    if @is_printing { @query.with_page_size(bookings.size) } else { @query },
+    if printing.is_printing { @query.with_page_size(bookings.size) } else { @query },
     default_sort: "date",
     on.query: @query = value,
   )
-
-  // Paper can't be paged through, so it gets every visit.
-  task follow_printing {
-    loop {
-      await Window.wait_for(["beforeprint"])
-      @is_printing = true
-      await Window.wait_for(["afterprint"])
-      @is_printing = false
-    }
-  }
 
   fn download() {
     Files.download(

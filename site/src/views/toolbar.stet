@@ -5,6 +5,7 @@ import widgets/menus
 import widgets/toasts
 import ../examples { Example, blank_sheet }
 import ../garage
+import ../printing
 import ../sheet { Sheet }
 import ./replace_bus
 
@@ -29,7 +30,7 @@ pub view Toolbar() {
     <IconButton label="Save this bus to a file" on.click={garage.save_file()}>
       <Icon name={icons.save}/>
     </IconButton>
-    <IconButton label="Print" on.click={Window.print()}><Icon name={icons.printer}/></IconButton>
+    <IconButton label="Print" on.click={printing.print()}><Icon name={icons.printer}/></IconButton>
     <menus.Menu class="new-bus">
       view label() { <Icon name={icons.bus}/>"New bus" }
       <menus.MenuItem on.click={replace_bus.switch_to(blank_sheet(), "Started a new bus.")}>
