@@ -92,6 +92,37 @@ test "a job that's overdue, or has no record, is caught up today" {
   expect dues(tab)[1] == "Mar 22, 2027 hours"
 }
 
+test "a job that's taken out of a larger one still has what was entered for it" {
+  tab = open_with(small_sheet())
+  save_record(tab, [
+    ("Today's odometer", "52,500"),
+    ("Major's last date", "2027-02-15"),
+    ("Major's odometer", "51,100"),
+    ("Oil's last date", "2026-12-01"),
+    ("Oil's odometer", "43,000"),
+    ("Brakes' last date", "2027-02-15"),
+  ])
+
+  is_major_removed = each(false, true)
+  if is_major_removed {
+    tab.click("Change Major")
+    tab.click("Remove job")
+  } else {
+    tab.click("Change Oil")
+    tab.type("Included in", "No larger job")
+    tab.click("Save job")
+  }
+
+  tab.click("Already in service")
+  expect tab.value("Oil's last date") == "2026-12-01" and tab.value("Oil's odometer") == "43,000"
+  if is_major_removed { return }
+
+  tab.click("Save the record")
+  expect dues(tab)[1] == "Mar 1, 2027 overdue hours"
+  expect visits(tab)[..4]
+    == ["Mar 1, 2027 A $300", "May 15, 2027 B $600", "Jul 29, 2027 A $300", "Oct 12, 2027 C $1,400"]
+}
+
 fn first_d(tab: BrowserTab) -> Text? { visits(tab).first_where(visit => visit.contains(" D ")) }
 
 test "a bus that had every job today goes straight onto the ladder" {
