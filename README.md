@@ -113,8 +113,9 @@ The owner has settled these.
 - Records are taken from larger jobs as the form is saved. A job that's added to a larger one later
   doesn't get its record, since it may not have been part of it then. Saving the form again says
   that it was.
-- The form shows what was entered for a job, and not the record that it took from a larger one. So
-  correcting the larger job's date corrects both.
+- The form shows what was entered for a job, even a blank, or its last listed visit since. It never
+  shows the record that a job took from a larger one, however **Included in** changes and even if the
+  larger job is removed. So correcting the larger job's date corrects both.
 - A job keeps the limit that it had when the record was saved, and any that has stood overnight. As
   after **Set the dates**, a figure that's put right on the day it was typed leaves no limit behind.
 - A job is late if the visit that was listed for it would come after its new due day. Removing a job

@@ -32,6 +32,11 @@ pub fn JobRecord.last(self) -> Readings? {
   if @visit is some(date) { Readings { date } } else { @taken }
 }
 
+// It's never what was taken from a larger job, so that correcting that one corrects both.
+pub fn JobRecord.for_form(self) -> Readings? {
+  if @visit is some(date) { Readings { date } } else { @entered }
+}
+
 pub fn JobRecord.has_visit_since(self, day: Date) -> Bool { @visit is some(date) and date >= day }
 
 fn JobRecord.leads_to(self, now: Readings) -> Bool {
@@ -84,14 +89,6 @@ fn latest(i: Size, entered: [Readings?], jobs: Jobs) -> Readings? {
 // A new job's has nothing in it.
 pub fn Record.entry_for(self, job: Job) -> JobRecord {
   @entries.first_where(entry => entry.id == job.id) else JobRecord { id: job.id }
-}
-
-// A record that the job will take from a larger one again is left out, so that correcting that one
-// corrects both.
-pub fn Record.for_form(self, job: Job, jobs: Jobs) -> Readings? {
-  entry = @entry_for(job)
-  is_from_larger = jobs.around(job) is some(large) and @entry_for(large).last() == entry.taken
-  if entry.visit is none and is_from_larger { entry.entered } else { entry.last() }
 }
 
 // It's none if the job has no record.

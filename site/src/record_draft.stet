@@ -41,7 +41,7 @@ pub fn RecordDraft.of(record: Record?, jobs: Jobs) -> RecordDraft {
   now = if record is some(known) and known.now.date == known.day { some(known.now) } else { none }
   RecordDraft {
     today: row_of(none, now),
-    rows: jobs.all.map(job => row_of(job, record?.for_form(job, jobs))),
+    rows: jobs.all.map(job => row_of(job, record?.entry_for(job).for_form())),
   }
 }
 

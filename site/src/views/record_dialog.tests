@@ -120,7 +120,7 @@ test "a job that's taken out of a larger one still has what was entered for it" 
   tab.click("Save the record")
   expect dues(tab)[1] == "Mar 1, 2027 overdue hours"
   expect visits(tab)[..4]
-    == ["Mar 1, 2027 A $300", "May 15, 2027 B $600", "Jul 29, 2027 A $300", "Oct 12, 2027 C $1,400"]
+    == ["Mar 1, 2027 A $300", "May 15, 2027 B $600", "Jul 29, 2027 A $300", "Oct 12, 2027 C $1,600"]
 }
 
 fn first_d(tab: BrowserTab) -> Text? { visits(tab).first_where(visit => visit.contains(" D ")) }
