@@ -49,3 +49,78 @@ test "a form isn't saved over a newer record, until it's opened again" {
   first.click("Save the record")
   expect first.count(css("dialog")) == 0
 }
+
+// All that can be done in another tab. Those before `look` change the bus.
+type Deed =
+  | rename
+  | rename_and_undo
+  | visit_cost
+  | block_the_ladder
+  | base
+  | reprice
+  | record
+  | first_day
+  | set_the_dates
+  | new_bus
+  | look
+  | save_job_as_it_is
+  | open_its_own_file
+
+fn carry_out(deed: Deed, tab: BrowserTab) {
+  match deed {
+    :rename => enter(tab, "Bus name", "Old Yellow")
+    :rename_and_undo => {
+      enter(tab, "Bus name", "Old Yellow")
+      tab.click("Undo")
+    }
+    :visit_cost => enter(tab, "Cost of a visit", "101")
+    :block_the_ladder => change_oil(tab, "Miles", "50")
+    :base => enter(tab, "Base interval", "50")
+    :reprice => change_oil(tab, "Price", "201")
+    :record => save_record(tab, [("Major's last date", "2026-12-02")])
+    :first_day => {
+      tab.type("First visit on", "2027-03-10")
+      tab.click("Choose this day")
+    }
+    :set_the_dates => tab.click("Set the dates")
+    :new_bus => {
+      choose_new_bus(tab, "Start with no jobs")
+      tab.click("Replace it")
+    }
+    :look => for button in ["Save this bus to a file", "Already in service", "Cancel"] {
+      tab.click(button)
+    }
+    :save_job_as_it_is => change_oil(tab, "Price", "200")
+    :open_its_own_file => choose_file(tab, "bus-9.json", stored(tab))
+  }
+}
+
+fn change_oil(tab: BrowserTab, field: Str, text: Str) {
+  tab.click("Change Oil")
+  enter(tab, field, text)
+}
+
+test "a form is refused just if another tab has changed the bus, and it keeps what was typed" {
+  set_time_limit(120s)
+  (deed, is_overnight) = (Deed.all[each(0..13)], each(false, true))
+  first = open_bus_9()
+  first.click("Already in service")
+  first.type("Oil's last date", "2027-02-02")
+  if is_overnight { wait(16h) }
+  carry_out(deed, open_tab("/"))
+
+  if Int(deed) < Int(Deed.look) {
+    expect_refusal(first)
+    expect first.value("Oil's last date") == "2027-02-02"
+  } else {
+    first.click("Save the record")
+    expect first.count(css("dialog")) == 0 and dues(first)[1] == "Apr 23, 2027 hours"
+  }
+}
+
+test "so is one whose tab hasn't heard of the change" {
+  tab = open_bus_9()
+  tab.click("Already in service")
+  tab.store(:local, "garage-sheet", stored(tab).replace("Bus 9", "Bus 10"), is_heard: false)
+  expect_refusal(tab)
+}
