@@ -110,6 +110,8 @@ The owner has settled these.
   limit until it's next done.
 - The form reopens with each job's latest record or visit. On a later day, today's readings are
   blank. Saving starts afresh from what it says, and **Set the dates** drops the record.
+- A form isn't saved if the bus has changed in any way since it was opened, as in another tab. It
+  says so, and keeps what was typed. Passing days, or a tab that only looks, aren't a change.
 - Records are taken from larger jobs as the form is saved. A job that's added to a larger one later
   doesn't get its record, since it may not have been part of it then. Saving the form again says
   that it was.

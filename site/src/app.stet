@@ -10,6 +10,7 @@ import ./views/ladder_drawing { LadderDrawing }
 import ./views/life_table { LifeTable }
 import ./views/method { Method }
 import ./views/obstacle { NoLadder }
+import ./views/record_dialog { RecordForm }
 import ./views/replace_bus { ReplaceQuestion, ask }
 import ./views/service_cards { ServiceCards }
 import ./views/summary { Summary }
@@ -75,6 +76,7 @@ view Page() {
         </div>
       }
     </main>
+    <RecordForm/>
     <ReplaceQuestion/>
     <toasts.ToastList/>
     <tooltips.Tooltips/>

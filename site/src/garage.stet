@@ -15,7 +15,7 @@ import ./logging {
   brought_back, caught_up, join_from_logbook, join_on, known_record, start_from, start_over,
 }
 import ./plan { plan_for }
-import ./record_draft { RecordDraft }
+import ./record_draft { RecordDraft, outdated }
 import ./sheet { Sheet }
 import ./words
 
@@ -25,7 +25,10 @@ data Step { sheet: Sheet, bus_number: Int }
 var history = undo.History<Step>.new(max_steps: 100)
 var bus_number = 0
 
-live store = storage.slot("garage-sheet", Example.city.sheet(), on.outside_change: forget_history())
+// The sheet that the record's form was opened on, until another tab changes it.
+var form_sheet: Sheet? = none
+
+live store = storage.slot("garage-sheet", Example.city.sheet(), on.outside_change: hear_other_tab())
 
 pub live sheet = @store.value
 pub live outcome = plan_for(@sheet)
@@ -34,9 +37,10 @@ pub live can_undo = @history.can_undo()
 pub live can_redo = @history.can_redo()
 
 // An Undo from before another tab's change would erase that tab's work.
-fn forget_history() {
+fn hear_other_tab() {
   offer_undo.stop()
   @history.clear()
+  @form_sheet = none
 }
 
 // The offer is withdrawn at the next change, since it would then undo that one.
@@ -61,9 +65,12 @@ fn save(next: Sheet) {
 
 // Saves a change as one step that can be undone. If it fails, nothing changes.
 fn change<E>(make_change: fn(edit Sheet) fails E) fails E {
-  var next = newest_step()
+  before = newest_step()
+  var next = copy before
   @history.change(edit next, it => make_change(edit it.sheet))
-  save(caught_up(next.sheet, calendar.today))
+
+  // Another tab would take a sheet that has only been caught up for a change.
+  if next != before { save(caught_up(next.sheet, calendar.today)) }
 }
 
 fn bring_back(step: Step) {
@@ -109,10 +116,13 @@ pub fn start_on(date: Date?) {
 
 pub fn record_draft() -> RecordDraft {
   newest = newest_sheet()
+  @form_sheet = @sheet
   RecordDraft.of(known_record(newest, calendar.today), newest.jobs)
 }
 
 pub fn save_record(draft: RecordDraft) {
+  @store.read_again()
+  if @form_sheet != some(@sheet) { fail outdated }
   change(it => start_from(edit it, draft.to_record(it.jobs, it.bus.usage, calendar.today)))
 }
 

@@ -47,31 +47,21 @@ pub fn RecordDraft.of(record: Record?, jobs: Jobs) -> RecordDraft {
 
 pub data Mistake { field_id: HtmlName, advice: Text }
 
+// This one is about the whole form, so its id is that of its own advice.
+pub const outdated = Mistake {
+  field_id: "record-outdated",
+  advice: "This bus has changed elsewhere, such as in another tab, since the form was opened. "
+    + "Nothing has been saved. Cancel, and look again.",
+}
+
 fn Row.mistake(self, part: Part, fault: Str) -> Mistake {
   Mistake { field_id: @field_id(part), advice: "{@label(part)} {fault}" }
 }
 
+// `jobs` are the ones that the form was opened with.
 pub fn RecordDraft.to_record(self, jobs: Jobs, usage: Usage, today: Date) -> Record {
   now = Readings { date: today, miles: @today.reading(:miles), hours: @today.reading(:hours) }
-
-  // Another tab may have given a job's id to a different one.
-  for row in @rows {
-    if jobs.all.all(job => not row.is_for(job)) {
-      fail row.mistake(:date, "is for a job that has changed elsewhere. Cancel, and look again.")
-    }
-  }
-
-  var entered = List<Readings?>()
-  for job in jobs.all {
-    row = @rows.first_where(it => it.is_for(job)) else Row { job }
-    entered.push(row.to_readings(@today, today))
-  }
-
-  Record(now, entered, jobs, usage)
-}
-
-fn Row.is_for(self, job: Job) -> Bool {
-  @job is some(own) and own.id == job.id and own.name == job.name
+  Record(now, @rows.map(row => row.to_readings(@today, today)), jobs, usage)
 }
 
 // A reading that can't be read is never just dropped, since the job could then run past its limit.

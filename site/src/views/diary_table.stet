@@ -14,11 +14,10 @@ import ../jobs { Money }
 import ../logbook { Overrun }
 import ../plan { Plan }
 import ../printing
-import ../record_draft { RecordDraft }
 import ../words
 import ./due_table { DueTable }
 import ./first_visit { FirstVisit }
-import ./record_dialog { RecordDialog }
+import ./record_dialog { open_record }
 
 data VisitRow { date: Date, rung: Size, jobs: Text, catch_ups: Text, bill: Money }
 VisitRow is fields.Fields
@@ -31,8 +30,6 @@ const columns: List<data_table.Column> = [
 ]
 
 pub view Diary(plan: Plan) {
-  var editing: RecordDraft? = none
-
   live is_unset = garage.sheet.start is none and garage.sheet.in_service is none
 
   <section class="panel diary" tabindex="-1" class.unset={@is_unset}>
@@ -45,9 +42,8 @@ pub view Diary(plan: Plan) {
     </hgroup>
     <div class="starts">
       <StartForm first={garage.sheet.start else calendar.today}/>
-      <button on.click={@editing = garage.record_draft()}>"Already in service"</button>
+      <button on.click={open_record()}>"Already in service"</button>
     </div>
-    if @editing is some(draft) { <RecordDialog start={draft} on.close={@editing = none}/> }
     if garage.sheet.in_service is some(saved) {
       <Joined plan={plan} in_service={as_of(calendar.today, saved, plan)}/>
     } else if garage.sheet.start is some(start) {

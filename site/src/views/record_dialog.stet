@@ -2,9 +2,18 @@
 import widgets/dialog
 import ../calendar
 import ../garage
-import ../record_draft { Mistake, Part, RecordDraft, Row }
+import ../record_draft { Mistake, Part, RecordDraft, Row, outdated }
 
-pub view RecordDialog(start: RecordDraft, on.close) {
+var opened: RecordDraft? = none
+
+pub fn open_record() { @opened = garage.record_draft() }
+
+// It's drawn apart from its button, which goes if another tab leaves the bus with no ladder.
+pub view RecordForm() {
+  if @opened is some(draft) { <RecordDialog start={draft} on.close={@opened = none}/> }
+}
+
+view RecordDialog(start: RecordDraft, on.close) {
   var draft = start
   var mistake: Mistake? = none
 
@@ -41,6 +50,11 @@ pub view RecordDialog(start: RecordDraft, on.close) {
       </p>
       <Line row={edit @draft.today} mistake={@mistake}/>
       for i in 0..@draft.rows.size { <Line row={edit @draft.rows[i]} mistake={@mistake}/> }
+      if @mistake == some(outdated) {
+        <p class="alert danger" role="alert" id={outdated.field_id} tabindex="-1">
+          {outdated.advice}
+        </p>
+      }
       <footer>
         <button type="button" on.click={on.close()}>"Cancel"</button>
         <button class="primary">"Save the record"</button>

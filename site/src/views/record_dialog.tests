@@ -205,10 +205,7 @@ test "a job's record doesn't go to one that another tab has put in its place" {
   other = json.encode(small_sheet()).replace("Brakes", "Belts")
   tab.store(:local, "garage-sheet", other, is_heard: each(true, false))
   tab.click("Save the record")
-  expect tab.has_text(
-    css("dialog .alert"),
-    "Brakes' last date is for a job that has changed elsewhere.",
-  )
+  expect tab.has_text(css("dialog .alert"), "This bus has changed elsewhere")
   expect tab.stored(:local, "garage-sheet") == other
 }
 

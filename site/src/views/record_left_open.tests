@@ -6,8 +6,9 @@ import ./record_steps { dues, open_bus_9, save_record, visits }
 
 with test_tabs
 
-const refusal = "This bus has changed since the form was opened, so nothing has been saved. "
-  + "Cancel, and look again."
+const refusal =
+  "This bus has changed elsewhere, such as in another tab, since the form was opened. "
+    + "Nothing has been saved. Cancel, and look again."
 
 fn stored(tab: BrowserTab) -> Text { tab.stored(:local, "garage-sheet") else panic("it's saved") }
 
@@ -73,7 +74,7 @@ fn carry_out(deed: Deed, tab: BrowserTab) {
       enter(tab, "Bus name", "Old Yellow")
       tab.click("Undo")
     }
-    :visit_cost => enter(tab, "Cost of a visit", "101")
+    :visit_cost => enter(tab, "Off-road cost a visit", "101")
     :block_the_ladder => change_oil(tab, "Miles", "50")
     :base => enter(tab, "Base interval", "50")
     :reprice => change_oil(tab, "Price", "201")
@@ -118,9 +119,25 @@ test "a form is refused just if another tab has changed the bus, and it keeps wh
   }
 }
 
+test "so is one whose bus is taken away by the Undo that's offered above it" {
+  tab = open_bus_9()
+  choose_file(tab, "bus-10.json", stored(tab).replace("Bus 9", "Bus 10"))
+  tab.click("Replace it")
+  tab.click("Already in service")
+  tab.click("Undo that")
+  expect_refusal(tab)
+}
+
 test "so is one whose tab hasn't heard of the change" {
   tab = open_bus_9()
   tab.click("Already in service")
   tab.store(:local, "garage-sheet", stored(tab).replace("Bus 9", "Bus 10"), is_heard: false)
   expect_refusal(tab)
+}
+
+test "a change that's first heard of as the form opens is no reason to refuse" {
+  tab = open_bus_9()
+  tab.store(:local, "garage-sheet", stored(tab).replace("Bus 9", "Bus 10"), is_heard: false)
+  save_record(tab, [("Oil's last date", "2027-02-02")])
+  expect tab.count(css("dialog")) == 0 and dues(tab)[1] == "Apr 23, 2027 hours"
 }
