@@ -291,3 +291,26 @@ test "the record's form opens with the visits that have passed since the dates w
   expect ["Major's", "Oil's", "Brakes'"].map(job => tab.value("{job} last date"))
     == ["2027-03-01", "2027-05-15", "2027-03-01"]
 }
+
+test "heavier use isn't forgotten because there was no ladder meanwhile" {
+  var tab = open_after(1)
+  tab.click("Add a job")
+  tab.type("Job name", "Wash")
+  tab.type("Miles", "150")
+  enter(tab, "Price", "5")
+  enter(tab, "Miles a day", "200")
+  expect tab.is_visible("No ladder can keep up")
+  tab.close()
+
+  wait(24h * 30)
+  tab = open_tab("/")
+  tab.click("Change Wash")
+  tab.click("Remove job")
+  enter(tab, "Miles a day", "100")
+  expect visits(tab) == []
+  tab.click("Catch up")
+  expect dues(tab)[1..]
+    == ["Apr 15, 2027 an earlier, shorter limit", "May 15, 2027 an earlier, shorter limit"]
+  expect visits(tab)[..2] == ["Apr 15, 2027 A $600", "Jun 29, 2027 B $600"]
+  expect tab.texts(css(".catch-up")) == ["Catch-up Brakes"]
+}
