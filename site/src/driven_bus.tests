@@ -48,10 +48,12 @@ fn Driven.drive(edit self, days: Int, visits: [List<Text>]) {
 type Stretch = Int where 0 <= it <= 60
 type Base = Int where 5 <= it <= 15
 
+// The longest takes Oil past its limit in a day, so there's no ladder.
 table Route | miles: Int {
   light     | 50
   usual     | 100
   heavy     | 200
+  longest   | 1600
 }
 
 type Change = base(Base) | route(Route) | weekday | rename | undo
@@ -60,7 +62,7 @@ data Step { days_before: Stretch, change: Change }
 const first_day = Date { year: 2027, month: 3, day: 1 }
 
 fn rows_for(sheet: Sheet, today: Date) -> List<List<Text>> {
-  :planned(plan) = plan_for(sheet) else panic("there's no plan")
+  :planned(plan) = plan_for(sheet) else return []
   match dates_for(plan, sheet.start else panic("there's no start"), sheet.logbook, today) {
     :listed(bookings) => csv.rows(as_spreadsheet(bookings), ',')
     :held_back(_) => []

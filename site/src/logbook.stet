@@ -3,7 +3,7 @@
 import json { Json }
 import ./jobs { Job, Jobs }
 import ./ladder { Ladder, Placed }
-import ./limits { Days }
+import ./limits { Days, Usage }
 
 // The job with this id was last done so many days after the start. `limit` is the shortest that it
 // has had since, as a lighter day's use doesn't give back the miles that have been run.
@@ -31,6 +31,16 @@ spec fn is_in_time(logbook: Logbook, item: Placed, day: Int) -> Bool {
 pub spec fn are_all_in_time(logbook: Logbook, ladder: Ladder) -> Bool {
   every item in ladder.placed {
     is_in_time(logbook, item, item.first_visit_from(logbook.day))
+  }
+}
+
+// Whether no job will be left for longer than these figures give it, whatever they're changed to.
+pub spec fn has_limits(logbook: Logbook, jobs: Jobs, usage: Usage) -> Bool {
+  every job in jobs.all {
+    (any entry in logbook.entries { entry.id == job.id })
+      and every entry in logbook.entries {
+        entry.id != job.id or entry.limit <= job.limits.days_allowed(usage)
+      }
   }
 }
 

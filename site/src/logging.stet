@@ -2,7 +2,7 @@
 import time { Date }
 import ./in_service { InService }
 import ./ladder { Ladder }
-import ./logbook { Logbook }
+import ./logbook { Logbook, has_limits }
 import ./plan { plan_for }
 import ./record { Record }
 import ./sheet { Sheet }
@@ -20,6 +20,11 @@ fn ladder_for(sheet: Sheet) -> Ladder? {
 // Adds the visits that have passed. This has to be done before the plan changes. After that, it
 // joins the ladder again if a working bus has to.
 pub fn caught_up(take sheet: Sheet, today: Date) -> Sheet {
+  // Each job keeps a limit that has stood overnight, whether or not there was a ladder.
+  claim if days_since_start(old sheet, today) > old sheet.logbook.day {
+    has_limits(result.logbook, result.jobs, result.bus.usage)
+  }
+
   if sheet.in_service is some(before) {
     var in_service = before
     in_service.go_to(today, sheet.jobs, sheet.bus.usage, ladder_for(sheet))
