@@ -71,8 +71,8 @@ The brief left these open.
 - Each listed visit is taken to have been made once its day is over. After **Set the dates**, if the
   plan is then changed, or the start is already past, and a job's next visit would be too late, the
   page names the job and gives no dates. A job that's added counts from the start, and until it's
-  next done, a job keeps the shortest limit that it has had. **It has kept to this plan** overrules
-  all that.
+  next done, a job keeps the shortest limit that has stood overnight, with or without a ladder.
+  **It has kept to this plan** overrules all that.
 - A job is included directly in at most one other, which has to cost more than it does.
 - Life thrown away is a job's price times the share of its limit that was left. A larger job counts
   only what it adds to the jobs in it.

@@ -14,47 +14,45 @@ pub Entry is Json
 pub data Logbook { day: Size = 0, entries: List<Entry> = [] }
 pub Logbook is Json
 
-// For a bus that has had no visit from the start until `day`.
-pub fn Logbook.without_visits(ladder: Ladder, day: Size) -> Logbook {
-  Logbook { day, entries: ladder.placed.map(item => Logbook {}.entry_for(item)) }
-}
-
-// Whether the job can be left until `day`, given when it was last done.
-spec fn is_in_time(logbook: Logbook, item: Placed, day: Int) -> Bool {
-  match logbook.entries.first_where(entry => entry.id == item.job.id) {
-    some(entry) => day - entry.done_on <= entry.limit and day - entry.done_on <= item.limit
-    none => day <= item.limit
+// Whether the job can be left until `day`, given when it was last done and the `limit` it has now.
+spec fn is_in_time(logbook: Logbook, id: Size, limit: Days, day: Int) -> Bool {
+  match logbook.entries.first_where(entry => entry.id == id) {
+    some(entry) => day - entry.done_on <= entry.limit and day - entry.done_on <= limit
+    none => day <= limit
   }
 }
 
 // Whether each job's next visit on this ladder, from the logbook's day on, comes in time.
 pub spec fn are_all_in_time(logbook: Logbook, ladder: Ladder) -> Bool {
   every item in ladder.placed {
-    is_in_time(logbook, item, item.first_visit_from(logbook.day))
+    is_in_time(logbook, item.job.id, item.limit, item.first_visit_from(logbook.day))
   }
 }
 
 // Whether no job will be left for longer than these figures give it, whatever they're changed to.
 pub spec fn has_limits(logbook: Logbook, jobs: Jobs, usage: Usage) -> Bool {
   every job in jobs.all {
-    (any entry in logbook.entries { entry.id == job.id })
-      and every entry in logbook.entries {
-        entry.id != job.id or entry.limit <= job.limits.days_allowed(usage)
-      }
+    (any entry in logbook.entries { entry.id == job.id }) and every entry in logbook.entries {
+      entry.id != job.id or entry.limit <= job.limits.days_allowed(usage)
+    }
   }
 }
 
-fn Logbook.entry_for(self, item: Placed) -> Entry {
-  claim result.id == item.job.id
+fn Logbook.entry_for(self, id: Size, limit: Days) -> Entry {
+  claim result.id == id
   claim every day: Int {
-    is_in_time(self, item, day) == (day - result.done_on <= result.limit)
+    is_in_time(self, id, limit, day) == (day - result.done_on <= result.limit)
   }
 
-  id = item.job.id
   match @entries.first_where(entry => entry.id == id) {
-    some(entry) => Entry { ..entry, limit: min(entry.limit, item.limit) }
-    none => Entry { id, done_on: 0, limit: item.limit }
+    some(entry) => Entry { ..entry, limit: min(entry.limit, limit) }
+    none => Entry { id, done_on: 0, limit }
   }
+}
+
+// From now until it's next done, no job gets longer than these figures give it.
+pub fn Logbook.keep_limits(edit self, jobs: Jobs, usage: Usage) {
+  @entries = jobs.all.map(job => @entry_for(job.id, job.limits.days_allowed(usage)))
 }
 
 // A job that would be left for `wait` days, when it can only be left for `limit`.
@@ -66,7 +64,7 @@ pub fn Logbook.overrun(self, ladder: Ladder) -> Overrun? {
   claim if result is some(overrun) { overrun.wait > overrun.limit }
 
   for item in ladder.placed {
-    entry = @entry_for(item)
+    entry = @entry_for(item.job.id, item.limit)
     wait = item.first_visit_from(@day) - entry.done_on
     if wait > entry.limit { return Overrun { job: item.job, wait, limit: entry.limit } }
   }
@@ -84,7 +82,7 @@ pub fn Logbook.follow(edit self, ladder: Ladder, day: Size) {
     if had_dates and last_visit >= @day {
       Entry { id: item.job.id, done_on: last_visit, limit: item.limit }
     } else {
-      @entry_for(item)
+      @entry_for(item.job.id, item.limit)
     }
   })
 

@@ -32,22 +32,18 @@ pub fn caught_up(take sheet: Sheet, today: Date) -> Sheet {
   }
 
   day = days_since_start(sheet, today)
-  if day > sheet.logbook.day and plan_for(sheet) is :planned(plan) {
-    sheet.logbook.follow(plan.ladder, day)
-  }
-
+  has_stood_overnight = day > sheet.logbook.day
+  if has_stood_overnight and ladder_for(sheet) is some(ladder) { sheet.logbook.follow(ladder, day) }
   sheet.logbook.skip_to(day, sheet.jobs)
+  if has_stood_overnight { sheet.logbook.keep_limits(sheet.jobs, sheet.bus.usage) }
   sheet
 }
 
 // A start that's past says nothing of any visit since.
 pub fn start_over(edit sheet: Sheet, start: Date?, today: Date) {
   (sheet.start, sheet.in_service) = (start, none)
-  day = days_since_start(sheet, today)
-  sheet.logbook = match plan_for(sheet) {
-    :planned(plan) => Logbook.without_visits(plan.ladder, day)
-    :blocked(_) => Logbook { day }
-  }
+  sheet.logbook = Logbook { day: days_since_start(sheet, today) }
+  sheet.logbook.keep_limits(sheet.jobs, sheet.bus.usage)
 }
 
 // `caught_up` then joins the ladder.
