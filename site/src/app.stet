@@ -1,6 +1,7 @@
 import widgets/shortcuts
 import widgets/toasts
 import widgets/tooltips
+import ./calendar { Calendar, ComputerCalendar }
 import ./garage
 import ./views/base_picker { BasePicker }
 import ./views/bus_form { BusForm }
@@ -15,6 +16,8 @@ import ./views/replace_bus { ReplaceQuestion, ask }
 import ./views/service_cards { ServiceCards }
 import ./views/summary { Summary }
 import ./views/toolbar { Toolbar }
+
+with Calendar = ComputerCalendar {}
 
 // Nothing on the page replaces a bus that has work to lose, unless the mechanic has said so.
 claim before garage.replace_sheet(next, _) {

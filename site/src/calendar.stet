@@ -2,9 +2,18 @@
 import locale
 import time { Date }
 
-pub var today = read_date()
+// It's a port so that a test can put the computer's clock back.
+pub port Calendar {
+  today() -> Date
+}
 
-fn read_date() -> Date { locale.local_date(Clock.now()) else time.date(Clock.now()) }
+pub data ComputerCalendar {}
+
+pub ComputerCalendar is Calendar {
+  fn today(self) -> Date { locale.local_date(Clock.now()) else time.date(Clock.now()) }
+}
+
+pub var today = Calendar.today()
 
 // One long wait for midnight would run late on a computer that has been asleep.
 task follow_clock {
@@ -12,7 +21,7 @@ task follow_clock {
     await sleep(1m)
 
     // Storing the same date would work the diary out again every minute.
-    date = read_date()
+    date = Calendar.today()
     if date != @today { @today = date }
   }
 }
