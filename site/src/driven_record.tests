@@ -1,5 +1,6 @@
 // Drives a working bus from its record while its plan keeps changing. It watches the odometer, and
 // holds the dates against the ticket's rules.
+import json
 import time { Date }
 import extra/undo
 import ./diary { Booking, joined_visits }
@@ -8,7 +9,7 @@ import ./in_service { InService }
 import ./jobs { Job, Jobs }
 import ./ladder { Ladder }
 import ./limits { Amount, Limits }
-import ./logging { brought_back, caught_up, join_on, start_from }
+import ./logging { brought_back, caught_up, join_on, known_record, start_from }
 import ./plan { Plan, plan_for }
 import ./record { Record }
 import ./samples { on }
@@ -198,4 +199,65 @@ test "whatever is changed, and whenever, a working bus keeps inside its limits a
   }
 
   bus.drive(150, shown(sheet, bus.date))
+}
+
+// Does what the page does, on the day that the computer says it is, and then goes through a file.
+fn change_on(date: Date, change: Change, edit sheet: Sheet, edit history: undo.History<Sheet>) {
+  var next = caught_up(sheet, date)
+  match change {
+    :undo => if history.undo(edit next) { sheet = brought_back(next, sheet, date) }
+    :redo => if history.redo(edit next) { sheet = brought_back(next, sheet, date) }
+    else => {
+      history.change(edit next, it => make(change, edit it, date)) catch _ { return }
+      sheet = caught_up(next, date)
+    }
+  }
+
+  sheet = json.decode_strict<Sheet>(json.encode(sheet)) catch _ { panic("it's the page's own") }
+}
+
+// When the page says that each of these jobs was last done.
+fn last_done(jobs: [Job], sheet: Sheet, date: Date) -> List<Readings?> {
+  record = known_record(caught_up(sheet, date), date) else panic("there's no record")
+  jobs.map(job => record.entry_for(job).last())
+}
+
+type Behind = Int where 1 <= it <= 400
+type Plain = base(Pick) | route(Pick) | move_brakes
+
+test "whatever is changed while the clock is behind, no visit is lost and none is made up" (
+  pasts: [Past?; 5],
+  earlier: [(Plain, Stretch); 2],
+  meanwhile: [(Change, Behind); 4],
+) {
+  set_time_limit(120s)
+  started = start(pasts)
+  var sheet = started.0, bus = started.1, history = undo.History<Sheet>.new()
+  var last_changed = bus.date
+  for (plain, days) in earlier {
+    change = match plain {
+      :base(pick) => Change.base(pick)
+      :route(pick) => :route(pick)
+      :move_brakes => :move_brakes
+    }
+
+    change_on(bus.date, change, edit sheet, edit history)
+    last_changed = bus.date
+    bus.drive(days, shown(sheet, bus.date))
+  }
+
+  // A job that's removed loses its record, whatever the clock says.
+  untouched = copy sheet
+  var kept = all_jobs
+  for (change, behind) in meanwhile {
+    date = days_after(last_changed, -behind)
+    change_on(date, change, edit sheet, edit history)
+    kept.retain(job => sheet.jobs.get(job.id) is not none)
+    expect last_done(kept, sheet, date) == last_done(kept, untouched, last_changed)
+  }
+
+  expect last_done(kept, sheet, bus.date) == last_done(kept, untouched, bus.date)
+  listed = shown(sheet, bus.date)
+  listed.expect_the_rules()
+  bus.drive(150, listed)
 }

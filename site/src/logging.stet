@@ -20,6 +20,11 @@ fn ladder_for(sheet: Sheet) -> Ladder? {
 // Adds the visits that have passed. This has to be done before the plan changes. After that, it
 // joins the ladder again if a working bus has to.
 pub fn caught_up(take sheet: Sheet, today: Date) -> Sheet {
+  // A working bus's record never goes back to an earlier day.
+  claim if old sheet.in_service is some(before) {
+    result.in_service is some(after) and after.record.day == max(before.record.day, today)
+  }
+
   // Each job keeps a limit that has stood overnight, whether or not there was a ladder.
   claim if days_since_start(old sheet, today) > old sheet.logbook.day {
     has_limits(result.logbook, result.jobs, result.bus.usage)
