@@ -131,6 +131,23 @@ The owner has settled these.
   record's form too.
 - An Undo on a later day that brings back a record keeps the visits that were listed meanwhile,
   unless they were another bus's.
+- **While today is earlier than the day on which a working bus was last changed,** the page names
+  both days and shows no due days or visits. The record and its past visits are kept, whatever is
+  changed, undone, saved to a file or opened, and the page carries on once that day is reached. Only
+  saving the record, or **Set the dates**, starts afresh from the earlier day.
+- **A clock that's ahead isn't noticed until it's put right.** If the bus was changed meanwhile, its
+  record then has to be entered again.
+
+The page can't tell on which day a change was really made while the clock was behind, which left
+these open.
+
+- The bus is taken to have kept to the visits that were listed before, since no others were shown.
+  The change takes effect on the first day that the page is open with dates to show. It's saved then,
+  so that becomes the day of the last change, unless it was only to the bus's name.
+- If that's after the day that was awaited, each job keeps the shorter of its old limit and its new
+  one. A figure that's both entered and put back while the clock is behind leaves no limit.
+- Undo can still take back the saving of a record, and Redo returns it with its visits. Undo carries
+  no visits across a fresh start from an earlier day.
 
 ## Miles and engine hours
 

@@ -12,7 +12,8 @@ import ./examples { Example, is_ready_made }
 import ./ladder { Interval }
 import ./logbook { Logbook }
 import ./logging {
-  brought_back, caught_up, join_from_logbook, join_on, known_record, start_from, start_over,
+  brought_back, caught_up, day_awaited, has_change_to_start, is_unchanged, join_from_logbook,
+  join_on, known_record, start_from, start_over,
 }
 import ./plan { plan_for }
 import ./record_draft { RecordDraft, outdated }
@@ -20,6 +21,7 @@ import ./sheet { Sheet }
 import ./words
 
 // `bus_number` goes up at each New bus or Open, so that Undo can't give one bus another's visits.
+// So it does at a fresh start from an earlier day, since the two have different pasts.
 data Step { sheet: Sheet, bus_number: Int }
 
 var history = undo.History<Step>.new(max_steps: 100)
@@ -40,7 +42,20 @@ pub live can_redo = @history.can_redo()
 fn hear_other_tab() {
   offer_undo.stop()
   @history.clear()
-  @form_sheet = none
+  if is_form_outdated() { @form_sheet = none }
+}
+
+fn is_form_outdated() -> Bool {
+  opened = @form_sheet else return true
+  not is_unchanged(opened, @sheet)
+}
+
+// A change that was made while the clock was behind takes effect when its dates are first shown.
+// That's saved, or it would take effect again each day, and its visits would never be counted.
+task start_change {
+  run while has_change_to_start(@sheet, calendar.today)
+
+  @store.set(newest_sheet())
 }
 
 // The offer is withdrawn at the next change, since it would then undo that one.
@@ -58,6 +73,8 @@ fn newest_sheet() -> Sheet {
 
 fn newest_step() -> Step { Step { sheet: newest_sheet(), bus_number: @bus_number } }
 
+fn is_clock_behind(of: Sheet) -> Bool { day_awaited(of, calendar.today) is not none }
+
 fn save(next: Sheet) {
   @store.set(next)
   offer_undo.stop()
@@ -70,7 +87,9 @@ fn change<E>(make_change: fn(edit Sheet) fails E) fails E {
   @history.change(edit next, it => make_change(edit it.sheet))
 
   // Another tab would take a sheet that has only been caught up for a change.
-  if next != before { save(caught_up(next.sheet, calendar.today)) }
+  if next == before { return }
+  save(caught_up(next.sheet, calendar.today))
+  if is_clock_behind(before.sheet) and not is_clock_behind(next.sheet) { @bus_number += 1 }
 }
 
 fn bring_back(step: Step) {
@@ -117,12 +136,12 @@ pub fn start_on(date: Date?) {
 pub fn record_draft() -> RecordDraft {
   newest = newest_sheet()
   @form_sheet = @sheet
-  RecordDraft.of(known_record(newest, calendar.today), newest.jobs)
+  RecordDraft.of(known_record(newest, calendar.today), newest.jobs, calendar.today)
 }
 
 pub fn save_record(draft: RecordDraft) {
   @store.read_again()
-  if @form_sheet != some(@sheet) { fail outdated }
+  if is_form_outdated() { fail outdated }
   change(it => start_from(edit it, draft.to_record(it.jobs, it.bus.usage, calendar.today)))
 }
 

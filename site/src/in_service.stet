@@ -19,6 +19,9 @@ pub fn InService.dues(self, ladder: Ladder) -> List<Date> {
 // Goes on to `today`. The bus has run on these figures since the record's day, and has had the
 // visits that were listed, of which there were none if it had no ladder.
 pub fn InService.go_to(edit self, today: Date, jobs: Jobs, usage: Usage, ladder: Ladder?) {
+  // The clock may be wrong, so nothing is taken back.
+  if today < @record.day { return @record.skip_to(@record.day, jobs) }
+
   if today > @record.day {
     // A file may have been written by hand.
     @record.skip_to(@record.day, jobs)

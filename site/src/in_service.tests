@@ -3,11 +3,11 @@ import ./due { Readings }
 import ./examples { Example }
 import ./jobs { Job }
 import ./limits { Limits }
-import ./logging { brought_back, caught_up, start_from, start_over }
+import ./logging { brought_back, caught_up, day_awaited, start_from, start_over }
 import ./plan { plan_for }
 import ./record { JobRecord }
 import ./samples { on }
-import ./sheet { Sheet }
+import ./sheet { Listed, Sheet }
 import ./small_bus { small_sheet }
 import ./words
 
@@ -119,9 +119,29 @@ test "a limit is kept once it has stood overnight, and not before" {
   expect sheet.in_service?.record.due_dates(sheet.jobs, sheet.bus.usage)[1] == on(due)
 }
 
-test "a clock that's put back takes back the visits that haven't come" {
-  ahead = caught_up(bus_9(), on("2028-03-01"))
-  expect visits(ahead) == visits(bus_9())
+test "a clock that's put back takes back no visit" {
+  later = on("2028-03-01")
+  ahead = caught_up(bus_9(), later)
+  expect caught_up(ahead, today).in_service == ahead.in_service
+  expect caught_up(caught_up(ahead, today), later) == ahead
+}
+
+test "a job that's renamed while the clock is behind keeps its visits, and a new one gets none" {
+  (behind, date) = (on("2026-03-01"), on("2027-03-20"))
+  belts = Job { id: 3, name: "Belts", limits: Limits { miles: 15_000 }, price: 300 }
+  is_new = each(false, true)
+  var sheet = bus_9()
+  if is_new { sheet = changed(sheet, behind, it => it.jobs.remove(3)) }
+  sheet = caught_up(changed(sheet, behind, it => put(edit it, belts)), date)
+  expect sheet.in_service?.record.entry_for(belts).last()?.date
+    == if is_new { none } else { on("2027-03-14") }
+}
+
+test "a ladder that's unblocked while the clock is behind hasn't had its visits" {
+  wash = Job { id: 4, name: "Wash", limits: Limits { miles: 50 }, price: 5 }
+  blocked = changed(bus_9(), today, it => put(edit it, wash))
+  sheet = changed(blocked, on("2026-03-01"), it => it.jobs.remove(4))
+  expect visits(sheet, on("2027-03-20"))[0].starts_with("2027-03-20")
 }
 
 test "an Undo on a later day keeps the visits that were listed meanwhile" {
@@ -160,10 +180,17 @@ test "a heavier route isn't forgotten by Undos that go back to the other way of 
 test "whatever a file says of its record and its dates, no job is left past its due day" (
   saved: InService,
   way: Way?,
+  listed: InService?,
 ) {
-  var sheet = bus_9()
-  sheet.in_service =
-    each(saved, InService { ..sheet.in_service else panic("it has a record"), way })
+  // A record from after today gets no dates, until its day.
+  var sheet = Sheet { ..bus_9(), in_service: saved }
+  expect day_awaited(caught_up(sheet, today), today) == day_awaited(sheet, today)
+  sheet.in_service = each(
+    InService { ..saved, record: Record { ..saved.record, day: min(saved.record.day, today) } },
+    InService { ..bus_9().in_service else panic("it has a record"), way },
+  )
+
+  sheet.as_listed = Listed.of(Sheet { ..sheet, in_service: listed })
   :planned(plan) = plan_for(sheet) else panic("there's no plan")
   in_service = caught_up(sheet, today).in_service else panic("it has a record")
   bookings = joined_visits(plan, in_service)

@@ -5,7 +5,7 @@ import ./ladder { Ladder }
 import ./logbook { Logbook, has_limits }
 import ./plan { plan_for }
 import ./record { Record }
-import ./sheet { Sheet }
+import ./sheet { Listed, Sheet }
 
 // It's 0 until the start has passed.
 fn days_since_start(sheet: Sheet, today: Date) -> Size {
@@ -15,6 +15,12 @@ fn days_since_start(sheet: Sheet, today: Date) -> Size {
 
 fn ladder_for(sheet: Sheet) -> Ladder? {
   if plan_for(sheet) is :planned(plan) { plan.ladder } else { none }
+}
+
+// The day on which a working bus was last changed, if the clock is behind that.
+pub fn day_awaited(sheet: Sheet, today: Date) -> Date? {
+  day = try sheet.in_service?.record.day
+  if today < day { day } else { none }
 }
 
 // Adds the visits that have passed. This has to be done before the plan changes. After that, it
@@ -30,10 +36,14 @@ pub fn caught_up(take sheet: Sheet, today: Date) -> Sheet {
     has_limits(result.logbook, result.jobs, result.bus.usage)
   }
 
-  if sheet.in_service is some(before) {
-    var in_service = before
-    in_service.go_to(today, sheet.jobs, sheet.bus.usage, ladder_for(sheet))
-    sheet.in_service = in_service
+  if sheet.in_service is not none {
+    sheet.in_service = in_service_on(today, sheet, ladder_for(sheet))
+  }
+
+  if day_awaited(sheet, today) is none {
+    sheet.as_listed = none
+  } else if sheet.as_listed is none {
+    sheet.as_listed = Listed.of(sheet)
   }
 
   day = days_since_start(sheet, today)
@@ -44,9 +54,54 @@ pub fn caught_up(take sheet: Sheet, today: Date) -> Sheet {
   sheet
 }
 
+// A working bus's record and dates, for a sheet that has this `ladder`.
+pub fn in_service_on(today: Date, sheet: Sheet, ladder: Ladder?) -> InService? {
+  var in_service = try sheet.in_service
+  if sheet.as_listed is some(listed) and today > in_service.record.day {
+    take_listed_visits(edit in_service, sheet, listed, today)
+  }
+
+  in_service.go_to(today, sheet.jobs, sheet.bus.usage, ladder)
+  in_service
+}
+
+// Nobody knows when the sheet was changed while the clock was behind. So the bus has had the visits
+// that were `listed` before, and each job keeps the shorter of its old limit and its new one.
+fn take_listed_visits(edit in_service: InService, sheet: Sheet, listed: Listed, today: Date) {
+  // A file may have been written by hand.
+  in_service.record.skip_to(in_service.record.day, sheet.jobs)
+
+  var later = listed.in_service
+  later.go_to(today, listed.jobs, listed.bus.usage, ladder_for(listed.sheet()))
+  for job in sheet.jobs.all {
+    // A new job may have a removed one's id. One that was only renamed still has its record.
+    last = in_service.record.entry_for(job).last()
+    is_same_job = listed.jobs.get(job.id)?.name == some(job.name)
+      or (last is not none and last == listed.in_service.record.entry_for(job).last())
+    if not is_same_job { later.record.entries.retain(entry => entry.id != job.id) }
+  }
+
+  in_service.take_later(later, sheet.jobs)
+  in_service.record.skip_to(today, sheet.jobs)
+  in_service.record.keep_limits(sheet.jobs, sheet.bus.usage)
+}
+
+// Whether more than a name was changed while the clock was behind, and can now take effect.
+pub fn has_change_to_start(sheet: Sheet, today: Date) -> Bool {
+  var listed = sheet.as_listed else return false
+  listed.bus.name = sheet.bus.name
+  day_awaited(sheet, today) is none and Listed.of(sheet) != some(listed)
+}
+
+// Whether `after` is the same sheet, apart from the days that have passed.
+pub fn is_unchanged(before: Sheet, after: Sheet) -> Bool {
+  after == before
+    or (after.in_service is some(in_service) and after == caught_up(before, in_service.record.day))
+}
+
 // A start that's past says nothing of any visit since.
 pub fn start_over(edit sheet: Sheet, start: Date?, today: Date) {
-  (sheet.start, sheet.in_service) = (start, none)
+  (sheet.start, sheet.in_service, sheet.as_listed) = (start, none, none)
   sheet.logbook = Logbook { day: days_since_start(sheet, today) }
   sheet.logbook.keep_limits(sheet.jobs, sheet.bus.usage)
 }
@@ -54,6 +109,7 @@ pub fn start_over(edit sheet: Sheet, start: Date?, today: Date) {
 // `caught_up` then joins the ladder.
 pub fn start_from(edit sheet: Sheet, record: Record) {
   (sheet.start, sheet.logbook, sheet.in_service) = (none, Logbook {}, InService { record })
+  sheet.as_listed = none
 }
 
 // What the page knows of when each job was last done, for a sheet that has been `caught_up`.
@@ -89,16 +145,21 @@ pub fn brought_back(
   is_same_bus: Bool = true,
 ) -> Sheet {
   if sheet.in_service is some(before) {
+    // The clock may be behind the day on which the bus was last changed.
+    day = if is_same_bus { day_awaited(replaced, today) else today } else { today }
+    if day < before.record.day { return caught_up(sheet, today) }
+
     var in_service = before
-    if is_same_bus and today > before.record.day {
-      newest = caught_up(replaced, today)
-      if known_record(newest, today) is some(record) {
+    if is_same_bus and day > before.record.day {
+      newest = caught_up(replaced, day)
+      if known_record(newest, day) is some(record) {
         in_service.take_later(InService { record, way: newest.in_service?.way }, sheet.jobs)
       }
     }
 
-    in_service.record.skip_to(today, sheet.jobs)
+    in_service.record.skip_to(day, sheet.jobs)
     sheet.in_service = in_service
+    sheet.as_listed = if day > today { caught_up(replaced, today).as_listed } else { none }
     return caught_up(sheet, today)
   }
 

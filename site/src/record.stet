@@ -183,8 +183,10 @@ pub fn Record.limits_kept(self) -> Logbook {
 }
 
 // Goes on to `today` with no visits. It forgets a job that's gone, whose id another may take, and
-// whatever hasn't happened yet, which a clock that was wrong would leave.
+// whatever hasn't happened yet, which a file that was written by hand may have.
 pub fn Record.skip_to(edit self, today: Date, jobs: Jobs) {
+  require today >= @day
+
   @entries.retain(entry => jobs.get(entry.id) is not none)
   for edit entry in @entries {
     if entry.has_visit_since(today) { entry.visit = none }

@@ -36,9 +36,9 @@ fn row_of(job: Job?, readings: Readings?) -> Row {
 
 pub data RecordDraft { today: Row, rows: List<Row> }
 
-// `record` has been brought up to today, if there is one.
-pub fn RecordDraft.of(record: Record?, jobs: Jobs) -> RecordDraft {
-  now = if record is some(known) and known.now.date == known.day { some(known.now) } else { none }
+// `record` has been caught up, if there is one.
+pub fn RecordDraft.of(record: Record?, jobs: Jobs, today: Date) -> RecordDraft {
+  now = if record is some(known) and known.now.date == today { some(known.now) } else { none }
   RecordDraft {
     today: row_of(none, now),
     rows: jobs.all.map(job => row_of(job, record?.entry_for(job).for_form())),

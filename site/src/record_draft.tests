@@ -53,7 +53,7 @@ test "the form has what was entered for each job, or its last listed visit, what
     }
 
     sheet = caught_up(sheet, today)
-    expect RecordDraft.of(known_record(sheet, today), sheet.jobs).rows
+    expect RecordDraft.of(known_record(sheet, today), sheet.jobs, today).rows
       == sheet.jobs.all.map(it => row_of(it, expected[it.id]))
   }
 }

@@ -12,9 +12,11 @@ import ../garage
 import ../in_service { InService }
 import ../jobs { Money }
 import ../logbook { Overrun }
+import ../logging { day_awaited, in_service_on }
 import ../plan { Plan }
 import ../printing
 import ../words
+import ./clock_behind { ClockBehind }
 import ./due_table { DueTable }
 import ./first_visit { FirstVisit }
 import ./record_dialog { open_record }
@@ -44,8 +46,10 @@ pub view Diary(plan: Plan) {
       <StartForm first={garage.sheet.start else calendar.today}/>
       <button on.click={open_record()}>"Already in service"</button>
     </div>
-    if garage.sheet.in_service is some(saved) {
-      <Joined plan={plan} in_service={as_of(calendar.today, saved, plan)}/>
+    if day_awaited(garage.sheet, calendar.today) is some(day) {
+      <ClockBehind last_changed={day}/>
+    } else if in_service_on(calendar.today, garage.sheet, copy plan.ladder) is some(in_service) {
+      <Joined plan={plan} in_service={in_service}/>
     } else if garage.sheet.start is some(start) {
       match dates_for(plan, start, garage.sheet.logbook, calendar.today) {
         :listed(bookings) => <Bookings bookings={bookings}/>
@@ -53,12 +57,6 @@ pub view Diary(plan: Plan) {
       }
     }
   </section>
-}
-
-fn as_of(today: Date, take in_service: InService, plan: Plan) -> InService {
-  workload = plan.ladder.workload
-  in_service.go_to(today, workload.jobs, workload.bus.usage, copy plan.ladder)
-  in_service
 }
 
 view Joined(plan: Plan, in_service: InService) {

@@ -1,5 +1,9 @@
+import ../calendar
+import ../garage
+import ../logging { day_awaited }
 import ../words
 import ../workload { Obstacle }
+import ./clock_behind { ClockBehind }
 
 // Takes the summary's place when there can't be a ladder.
 pub view NoLadder(obstacle: Obstacle) {
@@ -17,5 +21,6 @@ pub view NoLadder(obstacle: Obstacle) {
         </p>
       }
     }
+    if day_awaited(garage.sheet, calendar.today) is some(day) { <ClockBehind last_changed={day}/> }
   </section>
 }

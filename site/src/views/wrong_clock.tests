@@ -34,6 +34,7 @@ test "a change while the clock is behind keeps the record" {
   tab = open_bus_9()
   set_clock("2026-03-01")
   tab.reload()
+  expect_warning(tab, "Mar 1, 2026", "Mar 1, 2027")
   enter(tab, "Bus name", "Old Yellow")
 
   set_clock("2027-03-01")
@@ -74,4 +75,112 @@ test "after a change while the clock was ahead, saving the record starts afresh"
 
   expect tab.count(css(".clock-behind")) == 0
   expect visits(tab)[..2] == ["May 28, 2027 A $300", "Aug 11, 2027 C $1,400"]
+}
+
+fn stored(tab: BrowserTab) -> Text? { tab.stored(:local, "garage-sheet") }
+
+test "a clock that's ahead costs nothing if the page only looks" {
+  tab = open_bus_9()
+  set_clock("2026-03-01")
+  enter(tab, "Bus name", "Old Yellow")
+  set_clock("2028-03-01")
+  set_clock("2027-03-01")
+  expect visits(tab)[0] == "Mar 14, 2027 B $600"
+}
+
+// It was last changed on Mar 20, after the visit of Mar 14, and the clock now says Mar 10.
+fn open_behind() -> BrowserTab {
+  tab = open_bus_9()
+  enter(tab, "Bus name", "Old Yellow")
+  set_clock("2027-03-20")
+  enter(tab, "Off-road cost a visit", "101")
+  set_clock("2027-03-10")
+  tab
+}
+
+const since_march_14: List<Text> = ["Dec 1, 2026", "Mar 14, 2027", "Mar 14, 2027"]
+
+test "the past visits outlast an Undo, a file, another bus, and a fresh start that's undone" {
+  var tab = open_behind()
+  match each(0..5) {
+    0 => for button in ["Undo", "Undo"] { tab.click(button) }
+    1 => for button in ["Undo", "Undo", "Undo", "Redo"] { tab.click(button) }
+    2 => {
+      enter(tab, "Bus name", "Bus 9")
+      tab.click("Save this bus to a file")
+      file = tab.downloads()[0]
+      tab = open_tab("/", browser: "office")
+      choose_file(tab, file.name, file.text())
+    }
+    3 => {
+      choose_new_bus(tab, "Example: City bus")
+      for button in ["Replace it", "Undo"] { tab.click(button) }
+    }
+    else => for button in ["Set the dates", "Undo"] { tab.click(button) }
+  }
+
+  expect_warning(tab, "Mar 10, 2027", "Mar 20, 2027")
+  set_clock("2027-03-20")
+  expect last_done(tab) == since_march_14 and visits(tab)[0].starts_with("May 28, 2027 A")
+}
+
+test "a fresh start from the earlier day has none of the later visits, even by Redo" {
+  tab = open_behind()
+  is_from_record = each(true, false)
+  if is_from_record {
+    save_record(tab, [("Oil's last date", "2027-02-01"), ("Brakes' last date", "2026-10-15")])
+  } else {
+    tab.click("Set the dates")
+  }
+
+  tab.click("Undo")
+  expect_warning(tab, "Mar 10, 2027", "Mar 20, 2027")
+  tab.click("Redo")
+  expect tab.count(css(".clock-behind")) == 0
+  expect visits(tab)[0]
+    == if is_from_record { "Mar 14, 2027 B $601" } else { "Mar 10, 2027 C $1,401" }
+}
+
+test "the form has the record, but not another day's readings as today's" {
+  tab = open_bus_9()
+  save_record(tab, [("Today's odometer", "52,500"), ("Oil's odometer", "50,000")])
+  set_clock("2027-02-28")
+  tab.click("Already in service")
+  expect tab.value("Oil's odometer") == "50,000" and tab.value("Today's odometer") == ""
+}
+
+test "the warning is there with no ladder too" {
+  tab = open_behind()
+  tab.click("Change Oil")
+  enter(tab, "Miles", "50")
+  expect tab.is_visible("No ladder can keep up")
+  expect_warning(tab, "Mar 10, 2027", "Mar 20, 2027")
+}
+
+test "a plan that's changed meanwhile starts when its dates are shown, and they then stay put" {
+  tab = open_bus_9()
+  set_clock("2026-03-01")
+  enter(tab, "Base interval", "7")
+  set_clock("2027-03-20")
+  expect last_done(tab) == since_march_14
+  listed = visits(tab)
+  expect listed[..2].map(visit => visit.first_bytes(6).text()) == ["Mar 27", "Apr 3,"]
+
+  set_clock("2027-03-28")
+  tab.reload()
+  expect visits(tab)[..24] == listed[1..] and last_done(tab)[1] == "Mar 27, 2027"
+}
+
+test "that isn't a change that another tab's form is refused for" {
+  tab = open_bus_9()
+  set_clock("2026-03-01")
+  enter(tab, "Base interval", "7")
+  tab.click("Already in service")
+  before = stored(tab)
+  Calendar.date = on("2027-03-20")
+  if each(true, false) { _ = open_tab("/") }
+  wait(61s)
+  expect stored(tab) != before
+  tab.click("Save the record")
+  expect tab.count(css("dialog")) == 0
 }
