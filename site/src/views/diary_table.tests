@@ -5,7 +5,7 @@ import ../jobs { Job }
 import ../limits { Limits }
 import ../sheet { Sheet }
 import ../small_bus { enter, open_with, sheet_of, small_sheet }
-import ./record_steps { dues, open_city, visits, visits_fit }
+import ./record_steps { dues, open_city, save_record, visits, visits_fit }
 
 with test_tabs
 
@@ -313,4 +313,30 @@ test "heavier use isn't forgotten because there was no ladder meanwhile" {
     == ["Apr 15, 2027 an earlier, shorter limit", "May 15, 2027 an earlier, shorter limit"]
   expect visits(tab)[..2] == ["Apr 15, 2027 A $600", "Jun 29, 2027 B $600"]
   expect tab.texts(css(".catch-up")) == ["Catch-up Brakes"]
+}
+
+test "a job that Undo brings back has run on the heavier route too" {
+  // Two days at 200 miles leave Wash 1,000, which is less than its 14 days at 100.
+  tab = open_with(sheet_of([
+    Job { id: 1, name: "Wash", limits: Limits { miles: 1400 }, price: 5 },
+    Job { id: 2, name: "Wax", limits: Limits { months: 12 }, price: 5 },
+  ]))
+
+  is_working = each(true, false)
+  if is_working {
+    save_record(tab, [("Wash's last date", "2027-03-01"), ("Wax's last date", "2027-03-01")])
+  } else {
+    tab.click("Set the dates")
+  }
+
+  tab.click("Change Wash")
+  tab.click("Remove job")
+  enter(tab, "Miles a day", "200")
+  wait(48h)
+  for _ in 0..2 { tab.click("Undo") }
+  if is_working {
+    expect dues(tab)[0] == "Mar 8, 2027 miles"
+  } else {
+    expect tab.has_text(css(".held-back"), "leave Wash for 14 days, and it can only wait 7.")
+  }
 }
