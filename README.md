@@ -130,7 +130,8 @@ The owner has settled these.
 - After **Set the dates**, a job that was added counts from the start, in **Catch up** and in the
   record's form too.
 - An Undo on a later day that brings back a record keeps the visits that were listed meanwhile,
-  unless they were another bus's.
+  unless they were another bus's. A job that it brings back keeps the limit that it would have had
+  from any use that stood overnight, as it does after **Set the dates**.
 - **While today is earlier than the day on which a working bus was last changed,** the page names
   both days and shows no due days or visits. The record and its past visits are kept, whatever is
   changed, undone, saved to a file or opened, and the page carries on once that day is reached. Only

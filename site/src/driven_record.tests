@@ -9,7 +9,7 @@ import ./in_service { InService }
 import ./jobs { Job, Jobs }
 import ./ladder { Ladder }
 import ./limits { Amount, Limits }
-import ./logging { brought_back, caught_up, join_on, known_record, start_from }
+import ./logging { Spell, brought_back, caught_up, join_on, known_record, start_from }
 import ./plan { Plan, plan_for }
 import ./record { Record }
 import ./samples { on }
@@ -158,6 +158,7 @@ test "whatever is changed, and whenever, a working bus keeps inside its limits a
   set_time_limit(120s)
   started = start(pasts)
   var sheet = started.0, bus = started.1, history = undo.History<Sheet>.new(), chosen: Date? = none
+  var spells = List<Spell>()
 
   for step in steps {
     listed = shown(sheet, bus.date)
@@ -171,6 +172,10 @@ test "whatever is changed, and whenever, a working bus keeps inside its limits a
     expect before.bookings[..to_come.size] == to_come
 
     var next = caught_up(sheet, bus.date)
+    if next != sheet {
+      spells.push(Spell { usage: sheet.bus.usage, until: bus.date })
+    }
+
     if step.change is :undo | :redo {
       has_moved = if step.change == :undo {
         history.undo(edit next)
@@ -178,7 +183,7 @@ test "whatever is changed, and whenever, a working bus keeps inside its limits a
         history.redo(edit next)
       }
 
-      if has_moved { sheet = brought_back(next, sheet, bus.date) }
+      if has_moved { sheet = brought_back(next, sheet, bus.date, spells: spells) }
       chosen = if sheet.in_service?.way is some(way) and way.is_chosen { way.first } else { none }
       continue
     }
@@ -201,19 +206,26 @@ test "whatever is changed, and whenever, a working bus keeps inside its limits a
   bus.drive(150, shown(sheet, bus.date))
 }
 
+data Garage {
+  sheet: Sheet,
+  history: undo.History<Sheet> = undo.History<Sheet>.new(),
+  spells: List<Spell> = [],
+}
+
 // Does what the page does, on the day that the computer says it is, and then goes through a file.
-fn change_on(date: Date, change: Change, edit sheet: Sheet, edit history: undo.History<Sheet>) {
-  var next = caught_up(sheet, date)
-  match change {
-    :undo => if history.undo(edit next) { sheet = brought_back(next, sheet, date) }
-    :redo => if history.redo(edit next) { sheet = brought_back(next, sheet, date) }
-    else => {
-      history.change(edit next, it => make(change, edit it, date)) catch _ { return }
-      sheet = caught_up(next, date)
-    }
+fn Garage.change_on(edit self, date: Date, change: Change) {
+  var next = caught_up(@sheet, date)
+  if next != @sheet { @spells.push(Spell { usage: next.bus.usage, until: date }) }
+  if change is :undo | :redo {
+    has_moved = if change == :undo { @history.undo(edit next) } else { @history.redo(edit next) }
+    if not has_moved { return }
+    next = brought_back(next, @sheet, date, spells: @spells)
+  } else {
+    @history.change(edit next, it => make(change, edit it, date)) catch _ { return }
+    next = caught_up(next, date)
   }
 
-  sheet = json.decode_strict<Sheet>(json.encode(sheet)) catch _ { panic("it's the page's own") }
+  @sheet = json.decode_strict<Sheet>(json.encode(next)) catch _ { panic("it's the page's own") }
 }
 
 // When the page says that each of these jobs was last done.
@@ -223,41 +235,33 @@ fn last_done(jobs: [Job], sheet: Sheet, date: Date) -> List<Readings?> {
 }
 
 type Behind = Int where 1 <= it <= 400
-type Plain = base(Pick) | route(Pick) | move_brakes
 
 test "whatever is changed while the clock is behind, no visit is lost and none is made up" (
   pasts: [Past?; 5],
-  earlier: [(Plain, Stretch); 2],
+  earlier: [(Change, Stretch); 3],
   meanwhile: [(Change, Behind); 4],
 ) {
   set_time_limit(120s)
   started = start(pasts)
-  var sheet = started.0, bus = started.1, history = undo.History<Sheet>.new()
-  var last_changed = bus.date
-  for (plain, days) in earlier {
-    change = match plain {
-      :base(pick) => Change.base(pick)
-      :route(pick) => :route(pick)
-      :move_brakes => :move_brakes
-    }
-
-    change_on(bus.date, change, edit sheet, edit history)
-    last_changed = bus.date
-    bus.drive(days, shown(sheet, bus.date))
+  var garage = Garage { sheet: started.0 }, bus = started.1
+  for (change, days) in earlier {
+    garage.change_on(bus.date, change)
+    bus.drive(days, shown(garage.sheet, bus.date))
   }
 
   // A job that's removed loses its record, whatever the clock says.
-  untouched = copy sheet
-  var kept = all_jobs
+  untouched = copy garage.sheet
+  last_changed = untouched.in_service?.record.day else panic("there's no record")
+  var kept = copy untouched.jobs.all
   for (change, behind) in meanwhile {
     date = days_after(last_changed, -behind)
-    change_on(date, change, edit sheet, edit history)
-    kept.retain(job => sheet.jobs.get(job.id) is not none)
-    expect last_done(kept, sheet, date) == last_done(kept, untouched, last_changed)
+    garage.change_on(date, change)
+    kept.retain(job => garage.sheet.jobs.get(job.id) is not none)
+    expect last_done(kept, garage.sheet, date) == last_done(kept, untouched, last_changed)
   }
 
-  expect last_done(kept, sheet, bus.date) == last_done(kept, untouched, bus.date)
-  listed = shown(sheet, bus.date)
+  expect last_done(kept, garage.sheet, bus.date) == last_done(kept, untouched, bus.date)
+  listed = shown(garage.sheet, bus.date)
   listed.expect_the_rules()
   bus.drive(150, listed)
 }

@@ -12,7 +12,7 @@ import ./examples { Example, is_ready_made }
 import ./ladder { Interval }
 import ./logbook { Logbook }
 import ./logging {
-  brought_back, caught_up, day_awaited, has_change_to_start, is_unchanged, join_from_logbook,
+  Spell, brought_back, caught_up, day_awaited, has_change_to_start, is_unchanged, join_from_logbook,
   join_on, known_record, start_from, start_over,
 }
 import ./plan { plan_for }
@@ -26,6 +26,9 @@ data Step { sheet: Sheet, bus_number: Int }
 
 var history = undo.History<Step>.new(max_steps: 100)
 var bus_number = 0
+
+// Each bus's, by its number, for as long as Undo could need them.
+var spells = Map<Int, List<Spell>>()
 
 // The sheet that the record's form was opened on, until another tab changes it.
 var form_sheet: Sheet? = none
@@ -55,7 +58,7 @@ fn is_form_outdated() -> Bool {
 task start_change {
   run while has_change_to_start(@sheet, calendar.today)
 
-  @store.set(newest_sheet())
+  @store.set(newest_step().sheet)
 }
 
 // The offer is withdrawn at the next change, since it would then undo that one.
@@ -71,7 +74,15 @@ fn newest_sheet() -> Sheet {
   caught_up(@sheet, calendar.today)
 }
 
-fn newest_step() -> Step { Step { sheet: newest_sheet(), bus_number: @bus_number } }
+fn newest_step() -> Step {
+  newest = newest_sheet()
+  if newest != @sheet {
+    spell = Spell { usage: newest.bus.usage, until: calendar.today }
+    @spells.get_or_insert(@bus_number, []).push(spell)
+  }
+
+  Step { sheet: newest, bus_number: @bus_number }
+}
 
 fn is_clock_behind(of: Sheet) -> Bool { day_awaited(of, calendar.today) is not none }
 
@@ -94,8 +105,15 @@ fn change<E>(make_change: fn(edit Sheet) fails E) fails E {
 
 fn bring_back(step: Step) {
   save(
-    brought_back(step.sheet, @sheet, calendar.today, is_same_bus: step.bus_number == @bus_number)
+    brought_back(
+      step.sheet,
+      @sheet,
+      calendar.today,
+      is_same_bus: step.bus_number == @bus_number,
+      spells: @spells.get(step.bus_number) else [],
+    )
   )
+
   @bus_number = step.bus_number
 }
 

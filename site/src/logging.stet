@@ -2,6 +2,7 @@
 import time { Date }
 import ./in_service { InService }
 import ./ladder { Ladder }
+import ./limits { Usage }
 import ./logbook { Logbook, has_limits }
 import ./plan { plan_for }
 import ./record { Record }
@@ -71,6 +72,9 @@ fn take_listed_visits(edit in_service: InService, sheet: Sheet, listed: Listed, 
   // A file may have been written by hand.
   in_service.record.skip_to(in_service.record.day, sheet.jobs)
 
+  // Undo may have brought back a job that wasn't listed.
+  in_service.record.keep_limits(sheet.jobs, listed.bus.usage)
+
   var later = listed.in_service
   later.go_to(today, listed.jobs, listed.bus.usage, ladder_for(listed.sheet()))
   for job in sheet.jobs.all {
@@ -137,12 +141,17 @@ pub fn join_on(edit sheet: Sheet, date: Date?) {
   }
 }
 
+// A daily use that stood overnight, up to this day.
+pub data Spell { usage: Usage, until: Date }
+
 // Undo may bring back a sheet from an earlier day. The bus has kept to the `replaced` one since.
+// That has no limits for a job that was gone, so those come from the bus's `spells`.
 pub fn brought_back(
   take sheet: Sheet,
   replaced: Sheet,
   today: Date,
   is_same_bus: Bool = true,
+  spells: [Spell] = [],
 ) -> Sheet {
   if sheet.in_service is some(before) {
     // The clock may be behind the day on which the bus was last changed.
@@ -150,6 +159,10 @@ pub fn brought_back(
     if day < before.record.day { return caught_up(sheet, today) }
 
     var in_service = before
+    for spell in spells.filter(it => it.until > before.record.day) {
+      in_service.record.keep_limits(sheet.jobs, spell.usage)
+    }
+
     if is_same_bus and day > before.record.day {
       newest = caught_up(replaced, day)
       if known_record(newest, day) is some(record) {
@@ -167,6 +180,9 @@ pub fn brought_back(
   if day > sheet.logbook.day {
     newest = caught_up(replaced, today)
     sheet.logbook.take_limits(newest.in_service?.record.limits_kept() else newest.logbook)
+    for spell in spells.filter(it => days_since_start(sheet, it.until) > sheet.logbook.day) {
+      sheet.logbook.keep_limits(sheet.jobs, spell.usage)
+    }
   }
 
   sheet.logbook.skip_to(day, sheet.jobs)
