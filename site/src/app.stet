@@ -5,6 +5,7 @@ import ./calendar { Calendar, ComputerCalendar }
 import ./garage
 import ./views/base_picker { BasePicker }
 import ./views/bus_form { BusForm }
+import ./views/clock_behind { ClockBehind }
 import ./views/diary_table { Diary }
 import ./views/job_list { JobList }
 import ./views/ladder_drawing { LadderDrawing }
@@ -57,6 +58,7 @@ view Page() {
         "The bus that was saved here can't be read, so this is an example."
       </p>
     }
+    <ClockBehind/>
     <main>
       <div class="answer">
         match garage.outcome {

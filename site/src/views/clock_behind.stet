@@ -1,12 +1,16 @@
-// Takes the place of a working bus's dates, since the page can't know which day is right.
+// Warns that a working bus was changed on a later day. The page can't know which day is right.
 import locale
-import time { Date }
 import ../calendar
+import ../garage
+import ../logging { day_awaited }
 
-pub view ClockBehind(last_changed: Date) {
-  <p class="alert warning clock-behind" role="alert">
-    "This computer says that today is {locale.date(calendar.today)}, but this bus was last changed "
-    "on {locale.date(last_changed)}. Its record is kept, and there are no due days or visits until "
-    "then. If today's date is right and you can't wait, enter the record again or set the dates."
-  </p>
+pub view ClockBehind() {
+  if day_awaited(garage.sheet, calendar.today) is some(day) {
+    <p class="alert warning clock-behind" role="alert">
+      "This computer says that today is {locale.date(calendar.today)}, but this bus was last "
+      "changed on {locale.date(day)}. Its record is kept, and there are no due days or visits until "
+      "then. Check the computer's date. If that's right, wait, or start afresh by saving the record "
+      "or setting the dates."
+    </p>
+  }
 }

@@ -16,7 +16,6 @@ import ../logging { day_awaited, in_service_on }
 import ../plan { Plan }
 import ../printing
 import ../words
-import ./clock_behind { ClockBehind }
 import ./due_table { DueTable }
 import ./first_visit { FirstVisit }
 import ./record_dialog { open_record }
@@ -47,7 +46,9 @@ pub view Diary(plan: Plan) {
       <button on.click={open_record()}>"Already in service"</button>
     </div>
     if day_awaited(garage.sheet, calendar.today) is some(day) {
-      <ClockBehind last_changed={day}/>
+      <p class="alert warning">
+        "There are no due days or visits while this computer's date is before {locale.date(day)}."
+      </p>
     } else if in_service_on(calendar.today, garage.sheet, copy plan.ladder) is some(in_service) {
       <Joined plan={plan} in_service={in_service}/>
     } else if garage.sheet.start is some(start) {

@@ -1,9 +1,5 @@
-import ../calendar
-import ../garage
-import ../logging { day_awaited }
 import ../words
 import ../workload { Obstacle }
-import ./clock_behind { ClockBehind }
 
 // Takes the summary's place when there can't be a ladder.
 pub view NoLadder(obstacle: Obstacle) {
@@ -21,6 +17,5 @@ pub view NoLadder(obstacle: Obstacle) {
         </p>
       }
     }
-    if day_awaited(garage.sheet, calendar.today) is some(day) { <ClockBehind last_changed={day}/> }
   </section>
 }
