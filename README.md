@@ -7,10 +7,10 @@ and C services, and weighs fewer visits against parts that are changed early.
 It runs in the browser, with no server. It's written in Stet, whose pages are experimental, and has
 only been tried in Chromium.
 
-    stet run --watch    # serves it at http://127.0.0.1:8080
-    stet prove          # proves the claims
-    stet test --scripts # runs the tests, some of them in Chromium
-    stet release        # writes the site to site/dist
+    stet run --watch       # serves it at http://127.0.0.1:8080
+    stet prove             # proves the claims
+    stet test --scripts    # runs the tests, some of them in Chromium
+    stet release           # writes the site to site/dist
 
 ## Using it
 
@@ -59,20 +59,27 @@ The owner has settled these.
   **Catch up**, which joins the ladder from the visits and limits that it knows of.
 - **Paper has just the part of a long ladder's drawing that's on the screen,** of up to 72 visits,
   since the table has every date.
+- **Choosing the base that's the cheapest today doesn't hold it.** The plan goes on following the
+  cheapest, so a later change can move the base. Any other chosen base is used for as long as it
+  fits. While it doesn't, the page says so and uses the cheapest. Switching **Keep visits on one
+  weekday** on or off drops a chosen base, even one of whole weeks.
 
 The brief left these open.
 
 - The bus comes in at every base interval, so the job with the soonest limit is done at each visit.
 - Each job waits for the highest rung that it can.
-- A chosen base is used for as long as every job can wait for it. **Keep visits on one weekday**
-  allows whole weeks alone, unless a job can't wait a week.
+- **Keep visits on one weekday** allows whole weeks alone, unless a job can't wait a week.
 - The dates run from today, or from the start if that's later, for a year or one turn of the ladder,
-  whichever is longer. Paper and the spreadsheet have all of them.
+  whichever is longer. The spreadsheet has all of them, and so does paper, however printing is
+  started.
 - Each listed visit is taken to have been made once its day is over. After **Set the dates**, if the
   plan is then changed, or the start is already past, and a job's next visit would be too late, the
   page names the job and gives no dates. A job that's added counts from the start, and until it's
   next done, a job keeps the shortest limit that has stood overnight, with or without a ladder.
   **It has kept to this plan** overrules all that.
+- After **Set the dates**, an Undo on a later day can wrongly hold the dates back. It forgets the
+  visits that were listed since the change, and can take the limits of another bus that was open
+  meanwhile. **It has kept to this plan** restores the dates.
 - A job is included directly in at most one other, which has to cost more than it does.
 - Life thrown away is a job's price times the share of its limit that was left. A larger job counts
   only what it adds to the jobs in it.
@@ -106,8 +113,8 @@ The owner has settled these.
   then. Ties go to the later first visit, and then the later largest service.
 - **A change that alters an interval, or would leave a job late, joins the ladder again** from that
   day. A new job has no record, and a chosen day stays if it's still allowed. Other changes, and
-  passing days, never move the dates. Listed visits count as made, and a job keeps its shortest
-  limit until it's next done.
+  passing days, never move the dates. Trying another base and going back, other than by Undo, can.
+  Listed visits count as made, and a job keeps its shortest limit until it's next done.
 - The form reopens with each job's latest record or visit. On a later day, today's readings are
   blank. Saving starts afresh from what it says, and **Set the dates** drops the record.
 - A form isn't saved if the bus has changed in any way since it was opened, as in another tab. It
@@ -166,12 +173,33 @@ The owner has settled these.
   there's no line.
 - The figures follow each change of plan. A service record doesn't alter them, and they aren't saved.
   They don't alter the ladder, the costs, the bills, the dates or the spreadsheet.
+- **A's figure is rounded down where going up would put any job past its limit** on that meter, and
+  the larger services follow it. At 85 miles a day on a base of 50 days, A's 4,250 miles would become
+  4,500, which is too late for a job with a limit of 4,300, so it's 4,000.
 
-**One departure from the ticket, for the owner to confirm.** Rounding up can break rule 1. At 85
-miles a day on a base of 50 days, A's 4,250 miles would become 4,500, which is too late for a job
-with a limit of 4,300. Larger services multiply the excess. So where rounding up would put any job
-past its limit on that meter, A's figure is rounded down instead, here to 4,000, and the larger
-services follow it. Everywhere else it's the ticket's figure.
+## What can leave a job late
+
+The page gives no warning of these.
+
+- **A listed visit counts as made overnight,** even for an overdue job. If the bus didn't come in,
+  enter its record again.
+- **A mistaken Set the dates** has to be undone on the same day. After that, an Undo brings the
+  record back with every job done on the day that was set.
+- **Saving the record forgets heavier use,** even if nothing in the form was changed. Enter the
+  readings, so that the miles and hours that were run still count.
+- **A job that has a date but no readings goes by the daily use.** It doesn't take the readings of a
+  larger job from the same day, so enter them on its line too.
+- **A limit that's tightened doesn't count heavier use from before.** Enter a record with readings.
+- **A card's miles and hours don't apply to a working bus** until it has had each job. Until then, go
+  by the due days.
+- **A job that's added after Set the dates counts from the start,** however old the part is.
+- **A job that's taken out of a larger one** goes by the record that it took from it, until the
+  record's form is saved again.
+- **Ctrl+Z in a date field** can put back an old daily figure that's off the screen, and the next
+  click saves it. Use the toolbar's Undo.
+- **After Set the dates, a change while the clock is behind** forgets the visits and limits that were
+  noted after that day. Once the clock is right, the bus is taken to have kept to the plan that it
+  then has. Only a bus with a record gets the warning.
 
 ## What's proved
 
@@ -205,6 +233,9 @@ For every bus and list of jobs, at the daily use that was entered:
   than its limits allow (`diary.stet`).
 - Those dates are given just when every job's next visit is in time, going by the page's notes of
   when the job was last done and of its shortest limit since (`logbook.stet`, `diary.stet`).
+- After **Set the dates**, when the page goes on to a later day, its notes have a limit for every job
+  that's no longer than the one that stood overnight, with or without a ladder (`logging.stet`). That
+  it then lasts until the job is next done, and through an Undo, is only tested.
 - The spreadsheet has a heading and a row for each visit that it's given, with the date, the
   service, the total and every job's name. Just the jobs that aren't part of that service are marked
   as catch-ups. Names read back unchanged, apart from a `'` that keeps one from running as a formula
@@ -230,12 +261,14 @@ For a bus that's already in service:
   same sums as any bill (`bill.stet`). That nothing is caught up needlessly is only tested.
 - A first visit is from today to one base interval away, and no later than any due day. A chosen day
   is used if it's such a day (`way.stet`).
+- Bringing a record up to today never moves the day of its last change back, whatever the clock says
+  (`logging.stet`). That its entries and visits are kept, and what Undo does, are only tested.
 
 ## Where the proofs stop
 
-- **The page's memory of the past is only tested.** That's its notes of each job's last visit and
-  shortest limit, as days pass, the plan changes and Undo is used. The proofs take those notes as
-  true, so no proof says that a job stays inside its limits through a change of plan.
+- **Nearly all of the page's memory of the past is only tested.** That's its notes of each job's last
+  visit and shortest limit, as days pass, the plan changes and Undo is used. The proofs take those
+  notes as true, so no proof says that a job stays inside its limits through a change of plan.
 - **A working bus's steps are proved one by one, and joining them up is only tested.** That covers
   handing the due days and a chosen first day to the list of visits, and getting a catch-up's
   charges and total into the table and the spreadsheet.
@@ -258,12 +291,18 @@ For a bus that's already in service:
 - That no nested schedule at all is cheaper unless the page points out a package, on generated sets
   of four jobs, and that a shorter limit which it names saves money, on sets of six.
 - That no listed visit finds a job past its limit as the plan changes. A bus with three jobs is
-  driven through its dates, with generated starts, waits, bases, daily miles and Undos.
+  driven through its dates, with generated starts, waits, bases, daily miles and Undos, and on a
+  route that leaves it no ladder.
 - That the way in is the cheapest, with its ties, and has just the catch-ups that it needs. It's
   compared with every other way in, each taken one visit at a time, on generated sets of five jobs.
 - That a working bus never runs past a limit as its plan changes, and that it joins the ladder again
   just when it has to. A bus with five jobs is driven from generated records, through changes of
-  base, miles, jobs and first day, and Undos. The ticket's eight cases are tried on the page.
+  base, miles, jobs and first day, and Undos. The tickets' cases are tried on the page.
+- That no visit is lost or made up while the clock is behind. That bus goes through generated changes,
+  Undos and files on earlier days, and is then driven on.
+- That the record's form has what was entered or a job's last visit, through generated changes of
+  what includes what. That it's refused just if the bus has changed is tried beside thirteen things
+  that another tab can do.
 - The cost and the visits with no ladder. They're compared with a bus that's driven day by day, on
   generated sets of five jobs, and have to equal the ladder's where the limits already make one.
 - The yearly costs, the life thrown away, the chart's bars and each service's count of visits, on
@@ -289,7 +328,8 @@ It's all in site/src. The rules go from `limits` and `jobs`, through `workload`,
 to `costs`, `search` and `plan`, and then `diary`, `bargains` and `call_in`. `logbook` has when each
 job was last done, and `logging` keeps it up. For a working bus, `due` and `record` give the due days,
 `way_in` finds the cheapest way in, `route` has its catch-ups, and `way` and `in_service` keep it on
-the calendar. `garage`, `calendar` and `printing` have the state, and views/ draws it.
+the calendar. `garage`, `calendar` and `printing` have the state, and views/ draws it. Today's date
+comes through `calendar`'s port, so that a test can put the clock back.
 A field that changes the sheet as it's left has to wait for `pointer`, or a click can be lost. That
 module uses the browser's `Navigation` port for one thing, which is to click a button that was
 disabled when it was tapped.

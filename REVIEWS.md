@@ -176,3 +176,9 @@ All were seen on the page.
     lets go. For Bus 9, enter 56 and then 75, and press **Set the dates**. On Jun 1, an off-road cost
     of $5,000 moves the base to 80 and takes the dates away. **Keep visits on one weekday** also
     drops a chosen 56 for 70, though 56 is eight weeks. A test expects both, and README.md has neither.
+
+## What came of these
+
+Bugs 1, 2, 5, 6 and 7 are fixed. Bugs 3 and 4 are still there, and README.md says how to get the
+dates back. On all twelve questions the owner kept what the page does, and README.md warns of those
+that can leave a job late.

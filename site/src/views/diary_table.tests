@@ -1,10 +1,12 @@
 import csv
 import json
 import test_tabs { BrowserTab, css, open_blank_tab, open_tab, wait }
+import ../examples { Example }
 import ../jobs { Job }
 import ../limits { Limits }
+import ../samples { on }
 import ../sheet { Sheet }
-import ../small_bus { enter, open_with, sheet_of, small_sheet }
+import ../small_bus { choose_file, enter, open_with, sheet_of, small_sheet }
 import ./record_steps { dues, open_city, save_record, visits, visits_fit }
 
 with test_tabs
@@ -339,4 +341,22 @@ test "a job that Undo brings back has run on the heavier route too" {
   } else {
     expect tab.has_text(css(".held-back"), "leave Wash for 14 days, and it can only wait 7.")
   }
+}
+
+test "if an Undo on a later day wrongly holds the dates back, saying so restores them" {
+  is_another_bus = each(false, true)
+  tab = open_after(if is_another_bus { 10 } else { 300 })
+  if is_another_bus {
+    coach = Sheet { ..Example.coach.sheet(), start: on("2027-03-01") }
+    choose_file(tab, "coach.json", json.encode(coach))
+    tab.click("Replace it")
+  } else {
+    enter(tab, "Bus name", "Old Yellow")
+  }
+
+  wait(16h)
+  tab.click("Undo")
+  tab.click("It has kept to this plan")
+  expect visits(tab)[0]
+    == if is_another_bus { "May 15, 2027 A $300" } else { "Mar 10, 2028 A $300" }
 }
