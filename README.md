@@ -195,6 +195,8 @@ The page gives no warning of these.
 - **A job that's added after Set the dates counts from the start,** however old the part is.
 - **A job that's taken out of a larger one** goes by the record that it took from it, until the
   record's form is saved again.
+- **A job's form that's left open** can be saved onto another bus that has that very job, as when
+  another tab has opened one. Check the bus's name before saving it.
 - **Ctrl+Z in a date field** can put back an old daily figure that's off the screen, and the next
   click saves it. Use the toolbar's Undo.
 - **After Set the dates, a change while the clock is behind** forgets the visits and limits that were

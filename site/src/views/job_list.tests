@@ -3,7 +3,7 @@ import test_tabs { css, open_tab, role }
 import ../jobs { Job }
 import ../limits { Limits }
 import ../sheet { Sheet }
-import ../small_bus { enter, figures, open_with, sheet_of, small_sheet }
+import ../small_bus { choose_file, enter, figures, open_with, sheet_of, small_sheet }
 
 with test_tabs
 
@@ -137,6 +137,17 @@ test "a form that was left open can't overwrite a job that has changed since" {
   expect first.is_visible("This job has changed elsewhere. Cancel, and look again.")
   expect not first.is_visible("Remove job")
   expect second.texts(css(".job .name"))[2] == "Oil and filter"
+}
+
+test "a form that was left open is saved onto another bus that has that very job" {
+  first = open_with(small_sheet())
+  first.click("Change Brakes")
+  second = open_tab("/")
+  choose_file(second, "bus-10.json", json.encode(small_sheet()).replace("Bus 9", "Bus 10"))
+  second.click("Replace it")
+
+  enter(first, "Price", "350")
+  expect second.value("Bus name") == "Bus 10" and second.texts(css(".job .price"))[2] == "$350"
 }
 
 // Another tab has removed Brakes, and added a job that took its id.
