@@ -1,8 +1,9 @@
 import test_tabs { css, open_tab }
 import ./jobs { Job, Money }
 import ./limits { Limits }
+import ./page_steps { figures, open_with }
 import ./sheet { Sheet }
-import ./small_bus { figures, open_with, sheet_of }
+import ./small_bus { sheet_of }
 import ./views/record_steps { open_bus_9, visits_fit }
 
 with test_tabs

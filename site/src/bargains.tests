@@ -1,14 +1,11 @@
 import ./ladder { Interval }
-import ./plan { plan_for }
-import ./samples { Dollars, Drawn, drawn_jobs, job, packaged_jobs, workload_of }
+import ./samples { Dollars, Drawn, drawn_jobs, job, packaged_jobs, planned, workload_of }
 import ./sheet { Sheet }
 import ./slow_costs { least_cost_anyhow, lived_cost }
 
 fn plan_of(list: [Job], visit: Dollars = 100, base: Interval? = none) -> Plan {
   work = workload_of(list, visit_cost: Money.units(visit * 100))
-  :planned(plan) =
-    plan_for(Sheet { bus: work.bus, jobs: work.jobs, base }) else panic("there's no plan")
-  plan
+  planned(Sheet { bus: work.bus, jobs: work.jobs, base })
 }
 
 fn shortened(list: [Job], package: Job, days: Interval) -> List<Job> {

@@ -1,15 +1,12 @@
 import ./examples { Example }
 import ./limits { Limits }
-import ./plan { plan_for }
+import ./samples { on, planned }
 import ./sheet { Sheet }
 import ./small_bus { sheet_of, small_sheet }
 
 fn visits(sheet: Sheet, start: Str, today: Str) -> List<Booking> {
-  :planned(plan) = plan_for(sheet) else panic("there's no plan")
-  coming_visits(plan, date(start), date(today))
+  coming_visits(planned(sheet), on(start), on(today))
 }
-
-fn date(text: Str) -> Date { Date.parse(text) else panic("that isn't a date") }
 
 fn listed(start: Str, today: Str) -> List<Text> {
   visits(small_sheet(), start, today).map(it => "{it.date} {words.letter(it.service.rung)}")
@@ -31,7 +28,7 @@ test "the diary stops where the calendar does" {
 
 test "on the real calendar, no job's months run out between two of its visits" (offset: u16) {
   sheet = each(Example.city, Example.school, Example.coach).sheet()
-  start = "{date("2027-01-01").plus_days(offset) else panic("that's a date")}"
+  start = "{on("2027-01-01").plus_days(offset) else panic("that's a date")}"
   bookings = visits(sheet, start, start)
   for job in sheet.jobs.all {
     months = job.limits.months else continue

@@ -8,9 +8,11 @@ import ./diary { as_spreadsheet, dates_for }
 import ./jobs { Job }
 import ./limits { Amount, Limits }
 import ./logging { brought_back, caught_up, start_over }
+import ./page_steps { enter, open_with }
 import ./plan { plan_for }
+import ./samples { on }
 import ./sheet { Sheet }
-import ./small_bus { enter, open_with, sheet_of }
+import ./small_bus { sheet_of }
 
 const three_jobs: List<Job> = [
   Job { id: 1, name: "Oil", limits: Limits { miles: 1500 }, price: 50 },
@@ -59,7 +61,7 @@ table Route | miles: Int {
 type Change = base(Base) | route(Route) | weekday | rename | undo
 data Step { days_before: Stretch, change: Change }
 
-const first_day = Date { year: 2027, month: 3, day: 1 }
+const first_day = on("2027-03-01")
 
 fn rows_for(sheet: Sheet, today: Date) -> List<List<Text>> {
   :planned(plan) = plan_for(sheet) else return []

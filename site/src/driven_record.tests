@@ -1,18 +1,16 @@
 // Drives a working bus from its record while its plan keeps changing. It watches the odometer, and
-// holds the dates against the ticket's rules.
+// holds the dates against README.md's rules for joining the ladder, which slow_joining.tests has.
 import json
 import time { Date }
 import extra/undo
 import ./diary { Booking, joined_visits }
 import ./due { Readings, days_after }
-import ./in_service { InService }
-import ./jobs { Job, Jobs }
+import ./jobs { Job }
 import ./ladder { Ladder }
 import ./limits { Amount, Limits }
 import ./logging { Spell, brought_back, caught_up, join_on, known_record, start_from }
-import ./plan { Plan, plan_for }
 import ./record { Record }
-import ./samples { on }
+import ./samples { on, planned }
 import ./sheet { Sheet }
 import ./slow_joining { SlowVisit, slow_cheapest, slow_visits }
 import ./small_bus { sheet_of }
@@ -33,7 +31,7 @@ fn miles_of(job: Job) -> Int { job.limits.miles else panic("these jobs have mile
 data Shown { ladder: Ladder, dues: List<Int>, bookings: List<Booking>, visits: List<SlowVisit> }
 
 fn shown(sheet: Sheet, today: Date) -> Shown {
-  :planned(plan) = plan_for(sheet) else panic("there's no plan")
+  plan = planned(sheet)
   in_service = caught_up(sheet, today).in_service else panic("there's no record")
   bookings = joined_visits(plan, in_service)
   Shown {

@@ -4,9 +4,8 @@ import ./examples { Example }
 import ./jobs { Job }
 import ./limits { Limits }
 import ./logging { brought_back, caught_up, day_awaited, start_from, start_over }
-import ./plan { plan_for }
 import ./record { JobRecord }
-import ./samples { on }
+import ./samples { on, planned }
 import ./sheet { Listed, Sheet }
 import ./small_bus { small_sheet }
 import ./words
@@ -26,9 +25,8 @@ fn bus_9() -> Sheet {
 }
 
 fn visits(sheet: Sheet, date: Date = today) -> List<Text> {
-  :planned(plan) = plan_for(sheet) else return []
   in_service = caught_up(sheet, date).in_service else panic("there's no record")
-  joined_visits(plan, in_service).map(booking => {
+  joined_visits(planned(sheet), in_service).map(booking => {
     "{booking.date} {words.letter(booking.service.rung)} {words.price(booking.bill().total)}"
   })
 }
@@ -170,7 +168,7 @@ test "a heavier route isn't forgotten by Undos that go back to the other way of 
 
   date = on("2027-03-11")
   sheet = brought_back(first, brought_back(second, heavy, date), date)
-  :planned(plan) = plan_for(sheet) else panic("there's no plan")
+  plan = planned(sheet)
   match sheet.in_service {
     some(in_service) => expect in_service.dues(plan.ladder)[1] == on("2027-04-10")
     none => expect dates_for(plan, today, sheet.logbook, date) is :held_back(_)
@@ -191,7 +189,7 @@ test "whatever a file says of its record and its dates, no job is left past its 
   )
 
   sheet.as_listed = Listed.of(Sheet { ..sheet, in_service: listed })
-  :planned(plan) = plan_for(sheet) else panic("there's no plan")
+  plan = planned(sheet)
   in_service = caught_up(sheet, today).in_service else panic("it has a record")
   bookings = joined_visits(plan, in_service)
   for i, due in in_service.dues(plan.ladder) {

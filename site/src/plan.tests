@@ -1,7 +1,7 @@
 import ./bill { bill_for }
 import ./examples { Example }
 import ./jobs { Job, Money, Price }
-import ./samples { Dollars, Drawn, job, packaged_jobs, workload_of }
+import ./samples { Dollars, Drawn, job, packaged_jobs, planned, workload_of }
 
 fn sheet_with(list: [Job], visit_cost: Price) -> Sheet {
   work = workload_of(list, visit_cost: visit_cost)
@@ -10,11 +10,6 @@ fn sheet_with(list: [Job], visit_cost: Price) -> Sheet {
 
 // On the cheapest ladder, these two jobs are done every 30 and every 60 days.
 fn two_jobs() -> Sheet { sheet_with([job(1, 40, 10), job(2, 60, 1000)], 100) }
-
-fn planned(sheet: Sheet) -> Plan {
-  :planned(plan) = plan_for(sheet) else panic("there's no plan")
-  plan
-}
 
 test "a chosen base is used for as long as it fits" {
   expect planned(two_jobs()).ladder.base() == 30

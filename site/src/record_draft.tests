@@ -1,8 +1,7 @@
 import ./diary { joined_visits }
 import ./due { days_after }
 import ./logging { caught_up, known_record, start_from }
-import ./plan { plan_for }
-import ./samples { job, on }
+import ./samples { job, on, planned }
 import ./small_bus { sheet_of }
 
 type Id = Int where 0 <= it <= 3
@@ -42,8 +41,8 @@ test "the form has what was entered for each job, or its last listed visit, what
       :remove(id) => if sheet.jobs.all.size > 1 { sheet.jobs.remove(id) }
       :wait(days) => {
         today = days_after(today, days)
-        :planned(plan) = plan_for(sheet) else panic("there's no plan")
-        for booking in joined_visits(plan, sheet.in_service else panic("there's no record")) {
+        in_service = sheet.in_service else panic("there's no record")
+        for booking in joined_visits(planned(sheet), in_service) {
           if booking.date >= today { break }
           for line in booking.bill().lines {
             expected[line.item.job.id] = Readings { date: booking.date }

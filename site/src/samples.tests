@@ -1,11 +1,18 @@
-// Builds the workloads and ladders that the rules are tested on.
+// Builds the dates, workloads, ladders and plans that the rules are tested on.
 import time { Date }
 import ./jobs { Job, Jobs, Money, Price }
 import ./ladder { Interval, Ladder, Rungs }
 import ./limits { Limit, Limits, Usage }
+import ./plan { Plan, plan_for }
+import ./sheet { Sheet }
 import ./workload { Bus, Workload }
 
 pub fn on(date: Str) -> Date { Date.parse(date) else panic("that isn't a date") }
+
+pub fn planned(sheet: Sheet) -> Plan {
+  :planned(plan) = plan_for(sheet) else panic("there's no plan")
+  plan
+}
 
 // This bus does a mile a day, so a limit in miles is the same number of days.
 pub fn bus(visit_cost: Price) -> Bus {

@@ -1,4 +1,4 @@
-// The ticket's rules for joining the ladder, followed one visit at a time.
+// A slow model of README.md's rules under "Joining the ladder", followed one visit at a time.
 import ./jobs { Job, Jobs, Money }
 import ./ladder { Ladder }
 

@@ -8,8 +8,6 @@
 //   Major     303 days (10 mo) $1,000                every 300 days, a C service
 //
 // So in 300 days there are four visits, whose bills are $300, $600, $300 and $1,400.
-import json
-import test_tabs { BrowserTab, css, open_blank_tab }
 import ./jobs { Job, Jobs }
 import ./limits { Limits, Usage }
 import ./sheet { Sheet }
@@ -37,30 +35,4 @@ pub fn small_sheet() -> Sheet {
     },
     Job { id: 3, name: "Brakes", limits: Limits { miles: 15_000, months: 12 }, price: 300 },
   ])
-}
-
-pub fn open_with(sheet: Sheet) -> BrowserTab {
-  tab = open_blank_tab()
-  tab.visit("/")
-  tab.store(:local, "garage-sheet", json.encode(sheet))
-  tab.reload()
-  tab
-}
-
-// The base interval, the cost a year, the life thrown away and the saving.
-pub fn figures(tab: BrowserTab) -> List<Text> { tab.texts(css(".figure")) }
-
-pub fn enter(tab: BrowserTab, field: Str, text: Str) {
-  tab.type(field, text)
-  tab.press("enter")
-}
-
-pub fn choose_file(tab: BrowserTab, name: Str, text: Str) {
-  tab.add_file(name, "application/json", text.bytes)
-  tab.type(css("input[type=file]"), name)
-}
-
-pub fn choose_new_bus(tab: BrowserTab, item: Str) {
-  tab.click("New bus")
-  tab.click(item)
 }

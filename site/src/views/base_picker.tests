@@ -1,5 +1,6 @@
 import test_tabs { BrowserTab, css }
-import ../small_bus { enter, figures, open_with, small_sheet }
+import ../page_steps { enter, figures, open_with }
+import ../small_bus { small_sheet }
 
 with test_tabs
 

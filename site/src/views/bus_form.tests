@@ -1,9 +1,9 @@
-import json
 import test_tabs { css, open_tab }
 import ../entry { BusField }
 import ../jobs { Job }
 import ../limits { Limits }
-import ../small_bus { enter, figures, open_with, sheet_of, small_sheet }
+import ../page_steps { enter, figures, open_with, store_sheet }
+import ../small_bus { sheet_of, small_sheet }
 
 with test_tabs
 
@@ -69,7 +69,7 @@ test "two tabs keep each other's changes, and Undo can't erase them" {
 test "Undo can't erase another tab's change that hasn't been announced yet" {
   tab = open_with(small_sheet())
   enter(tab, "Miles a day", "120")
-  tab.store(:local, "garage-sheet", json.encode(sheet_of([])), is_heard: false)
+  store_sheet(tab, sheet_of([]), is_heard: false)
   tab.click("Undo")
   expect tab.is_visible("No jobs yet")
 }

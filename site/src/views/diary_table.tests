@@ -4,9 +4,10 @@ import test_tabs { BrowserTab, css, open_blank_tab, open_tab, wait }
 import ../examples { Example }
 import ../jobs { Job }
 import ../limits { Limits }
+import ../page_steps { choose_file, enter, open_with, store_sheet }
 import ../samples { on }
 import ../sheet { Sheet }
-import ../small_bus { choose_file, enter, open_with, sheet_of, small_sheet }
+import ../small_bus { sheet_of, small_sheet }
 import ./record_steps { dues, open_city, save_record, visits, visits_fit }
 
 with test_tabs
@@ -128,7 +129,7 @@ test "however long it's been open, and wherever, the page shows what a fresh one
   tab = open_blank_tab()
   tab.set_time_zone(each("UTC", "America/Los_Angeles", "Pacific/Auckland"))
   tab.visit("/")
-  tab.store(:local, "garage-sheet", json.encode(Sheet { ..small_sheet(), base: 1 }))
+  store_sheet(tab, Sheet { ..small_sheet(), base: 1 })
   tab.click("Set the dates")
   wait(1h * each(2, 16, 24, 60) + 5m)
 

@@ -1,5 +1,5 @@
 import test_tabs { BrowserTab, css, open_tab, wait }
-import ../small_bus { enter }
+import ../page_steps { enter, store_text, stored_text }
 import ./record_steps { open_bus_9, save_record, visits }
 
 with test_tabs
@@ -11,11 +11,11 @@ fn choose(tab: BrowserTab, date: Str) {
 
 test "a day that isn't allowed is refused, with the last that is" {
   tab = open_bus_9()
-  before = tab.stored(:local, "garage-sheet")
+  before = stored_text(tab)
   choose(tab, each("2027-03-15", "2027-02-28", "9999-12-31"))
   expect tab.texts(css(".diary .alert"))
     == ["The first visit can't be before today, and the last day for it is Mar 14, 2027."]
-  expect tab.stored(:local, "garage-sheet") == before
+  expect stored_text(tab) == before
 }
 
 test "a chosen day gets the cheapest way in from it, until it's taken back" {
@@ -55,13 +55,7 @@ test "once visits have passed, a day is chosen from today" {
 
 test "a day that another tab's change rules out is refused" {
   tab = open_bus_9()
-  saved = tab.stored(:local, "garage-sheet") else panic("it's saved")
-  tab.store(
-    :local,
-    "garage-sheet",
-    saved.replace(`"miles":15000`, `"miles":14000`),
-    is_heard: false,
-  )
+  store_text(tab, stored_text(tab).replace(`"miles":15000`, `"miles":14000`), is_heard: false)
   choose(tab, "2027-03-10")
   expect visits(tab)[0].starts_with("Mar 4, 2027")
 }

@@ -2,8 +2,9 @@ import json
 import test_tabs { css, open_tab, role }
 import ../jobs { Job }
 import ../limits { Limits }
+import ../page_steps { choose_file, enter, figures, open_with, store_sheet, stored_sheet }
 import ../sheet { Sheet }
-import ../small_bus { choose_file, enter, figures, open_with, sheet_of, small_sheet }
+import ../small_bus { sheet_of, small_sheet }
 
 with test_tabs
 
@@ -160,7 +161,7 @@ test "a form that was left open can't put a job inside one that took its choice'
   tab = open_with(small_sheet())
   tab.click("Change Oil")
   tab.type("Included in", "Brakes")
-  tab.store(:local, "garage-sheet", json.encode(with_paint_for_brakes()))
+  store_sheet(tab, with_paint_for_brakes())
   tab.click("Save job")
   expect tab.texts(css(".job small"))[1] == "9,000 mi or 800 h · in Major"
   expect tab.is_visible("That job has been removed or renamed. Choose again.")
@@ -169,7 +170,7 @@ test "a form that was left open can't put a job inside one that took its choice'
 test "Remove job can't take a job that has the same id, before the page has heard of it" {
   tab = open_with(small_sheet())
   tab.click("Change Brakes")
-  tab.store(:local, "garage-sheet", json.encode(with_paint_for_brakes()), is_heard: false)
+  store_sheet(tab, with_paint_for_brakes(), is_heard: false)
   tab.click("Remove job")
   expect tab.texts(css(".job .name")) == ["Major", "Oil", "Paint"]
 }
@@ -195,12 +196,12 @@ test "whatever another tab has done, a form only acts on the jobs that it showed
     else => elsewhere.jobs.remove(id)
   }
 
-  tab.store(:local, "garage-sheet", json.encode(elsewhere), is_heard: each(true, false))
+  store_sheet(tab, elsewhere, is_heard: each(true, false))
   button = each("Save job", "Remove job")
   if tab.is_visible(button) { tab.click(button) }
 
   // It goes through if Oil is as it was, and Brakes is still there to be saved into.
-  saved = json.decode<Sheet>(tab.stored(:local, "garage-sheet") else panic("it was saved"))
+  saved = stored_sheet(tab)
   is_oil_as_shown = elsewhere.jobs.get(2) == small_sheet().jobs.get(2)
   if is_oil_as_shown and button == "Remove job" {
     expect saved.jobs.all == elsewhere.jobs.all.filter(it => it.name != "Oil")

@@ -1,7 +1,8 @@
 import test_tabs { BrowserTab, css }
 import ../jobs { Job }
 import ../limits { Limits }
-import ../small_bus { enter, open_with, sheet_of, small_sheet }
+import ../page_steps { enter, open_with }
+import ../small_bus { sheet_of, small_sheet }
 
 with test_tabs
 

@@ -1,7 +1,8 @@
 import test_tabs { css }
 import ../jobs { Job }
 import ../limits { Limits }
-import ../small_bus { open_with, sheet_of, small_sheet }
+import ../page_steps { open_with }
+import ../small_bus { sheet_of, small_sheet }
 
 with test_tabs
 

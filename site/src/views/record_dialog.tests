@@ -3,7 +3,8 @@ import json
 import test_tabs { BrowserTab, css, open_tab, wait }
 import ../jobs { Job }
 import ../limits { Limits }
-import ../small_bus { sheet_of, choose_file, enter, figures, open_with, small_sheet }
+import ../page_steps { choose_file, enter, figures, open_with, store_text, stored_text }
+import ../small_bus { sheet_of, small_sheet }
 import ./record_steps { dues, open_bus_9, open_city, save_record, visits }
 
 with test_tabs
@@ -66,10 +67,10 @@ test "a mistake is refused by its field's name, and changes nothing" {
   )
 
   tab = open_with_readings()
-  before = tab.stored(:local, "garage-sheet")
+  before = stored_text(tab)
   save_record(tab, [(field, text)])
   expect tab.texts(css("dialog .alert")) == ["{field} {fault}"] and tab.is_focused(field)
-  expect tab.stored(:local, "garage-sheet") == before
+  expect stored_text(tab) == before
 }
 
 test "a job that's overdue, or has no record, is caught up today" {
@@ -203,10 +204,10 @@ test "a job's record doesn't go to one that another tab has put in its place" {
   tab = open_bus_9()
   tab.click("Already in service")
   other = json.encode(small_sheet()).replace("Brakes", "Belts")
-  tab.store(:local, "garage-sheet", other, is_heard: each(true, false))
+  store_text(tab, other, is_heard: each(true, false))
   tab.click("Save the record")
   expect tab.has_text(css("dialog .alert"), "This bus has changed elsewhere")
-  expect tab.stored(:local, "garage-sheet") == other
+  expect stored_text(tab) == other
 }
 
 test "an Undo on a later day counts this bus's visits, and not those of one that was opened since" {
@@ -214,8 +215,7 @@ test "an Undo on a later day counts this bus's visits, and not those of one that
   save_record(tab, [])
   is_another_bus = each(false, true)
   if is_another_bus {
-    twin = tab.stored(:local, "garage-sheet") else panic("it's saved")
-    choose_file(tab, "bus-10.json", twin.replace("Bus 9", "Bus 10"))
+    choose_file(tab, "bus-10.json", stored_text(tab).replace("Bus 9", "Bus 10"))
     tab.click("Replace it")
   } else {
     enter(tab, "Bus name", "Bus 10")

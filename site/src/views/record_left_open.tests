@@ -1,7 +1,8 @@
 // The record's form is left open while the bus is changed behind it.
 import json
 import test_tabs { BrowserTab, css, open_tab, wait }
-import ../small_bus { choose_file, choose_new_bus, enter, small_sheet }
+import ../page_steps { choose_file, choose_new_bus, enter, store_text, stored_text }
+import ../small_bus { small_sheet }
 import ./record_steps { dues, open_bus_9, save_record, visits }
 
 with test_tabs
@@ -10,12 +11,10 @@ const refusal =
   "This bus has changed elsewhere, such as in another tab, since the form was opened. "
     + "Nothing has been saved. Cancel, and look again."
 
-fn stored(tab: BrowserTab) -> Text { tab.stored(:local, "garage-sheet") else panic("it's saved") }
-
 fn expect_refusal(tab: BrowserTab) {
-  before = stored(tab)
+  before = stored_text(tab)
   tab.click("Save the record")
-  expect tab.texts(css("dialog .alert")) == [refusal] and stored(tab) == before
+  expect tab.texts(css("dialog .alert")) == [refusal] and stored_text(tab) == before
 }
 
 test "one bus's form isn't saved onto another that has the same jobs" {
@@ -30,7 +29,7 @@ test "one bus's form isn't saved onto another that has the same jobs" {
   first = open_bus_9()
   first.click("Already in service")
   second = open_tab("/")
-  choose_file(second, "bus-10.json", stored(office))
+  choose_file(second, "bus-10.json", stored_text(office))
   second.click("Replace it")
   expect_refusal(first)
   expect dues(second)[0] == "Mar 9, 2027 months" and visits(second)[0] == "Mar 4, 2027 C $1,400"
@@ -92,7 +91,7 @@ fn carry_out(deed: Deed, tab: BrowserTab) {
       tab.click(button)
     }
     :save_job_as_it_is => change_oil(tab, "Price", "200")
-    :open_its_own_file => choose_file(tab, "bus-9.json", stored(tab))
+    :open_its_own_file => choose_file(tab, "bus-9.json", stored_text(tab))
   }
 }
 
@@ -121,7 +120,7 @@ test "a form is refused just if another tab has changed the bus, and it keeps wh
 
 test "so is one whose bus is taken away by the Undo that's offered above it" {
   tab = open_bus_9()
-  choose_file(tab, "bus-10.json", stored(tab).replace("Bus 9", "Bus 10"))
+  choose_file(tab, "bus-10.json", stored_text(tab).replace("Bus 9", "Bus 10"))
   tab.click("Replace it")
   tab.click("Already in service")
   tab.click("Undo that")
@@ -131,13 +130,13 @@ test "so is one whose bus is taken away by the Undo that's offered above it" {
 test "so is one whose tab hasn't heard of the change" {
   tab = open_bus_9()
   tab.click("Already in service")
-  tab.store(:local, "garage-sheet", stored(tab).replace("Bus 9", "Bus 10"), is_heard: false)
+  store_text(tab, stored_text(tab).replace("Bus 9", "Bus 10"), is_heard: false)
   expect_refusal(tab)
 }
 
 test "a change that's first heard of as the form opens is no reason to refuse" {
   tab = open_bus_9()
-  tab.store(:local, "garage-sheet", stored(tab).replace("Bus 9", "Bus 10"), is_heard: false)
+  store_text(tab, stored_text(tab).replace("Bus 9", "Bus 10"), is_heard: false)
   save_record(tab, [("Oil's last date", "2027-02-02")])
   expect tab.count(css("dialog")) == 0 and dues(tab)[1] == "Apr 23, 2027 hours"
 }

@@ -1,7 +1,8 @@
 // Fills in the service record, and reads back what the page makes of it.
 import test_tabs { BrowserTab, css, open_tab }
 import ../examples { Example }
-import ../small_bus { open_with, small_sheet }
+import ../page_steps { open_with }
+import ../small_bus { small_sheet }
 import ../words
 
 // Each pair is a field's label and what's typed there.

@@ -4,8 +4,9 @@ import time { Date }
 import ../examples { Example, blank_sheet }
 import ../jobs { Job }
 import ../limits { Limits }
+import ../page_steps { choose_file, choose_new_bus, enter, open_with, store_sheet, stored_sheet }
 import ../sheet { Sheet }
-import ../small_bus { choose_file, choose_new_bus, enter, open_with, small_sheet }
+import ../small_bus { small_sheet }
 
 with test_tabs
 
@@ -70,10 +71,6 @@ fn choose(tab: BrowserTab, choice: Choice) {
   }
 }
 
-fn kept(tab: BrowserTab) -> Sheet? {
-  json.try_decode<Sheet>(try tab.stored(:local, "garage-sheet"))
-}
-
 fn try_replacing(first: Source, change: Edit?, next: Source, choice: Choice) {
   mine = if change is some(made) { edited(first.sheet(), made) } else { first.sheet() }
   tab = open_with(mine)
@@ -81,20 +78,20 @@ fn try_replacing(first: Source, change: Edit?, next: Source, choice: Choice) {
 
   has_work_to_lose = change is not none or (first == :file and next != :file)
   if has_work_to_lose {
-    expect kept(tab) == mine and tab.texts(css("dialog h2")) == ["Replace {mine.bus.name}?"]
+    expect stored_sheet(tab) == mine and tab.texts(css("dialog h2")) == ["Replace {mine.bus.name}?"]
     choose(tab, choice)
   }
 
   is_replaced = not has_work_to_lose or choice is :save_first | :replace
   expect tab.count(css("dialog")) == 0
-  expect kept(tab) == if is_replaced { next.sheet() } else { mine }
+  expect stored_sheet(tab) == if is_replaced { next.sheet() } else { mine }
   expect tab.downloads().map(file => file.text())
     == if has_work_to_lose and choice == :save_first { [json.encode(mine)] } else { [] }
 
   // Only a real replacement is a step of Undo.
-  expect tab.is_enabled("Undo") == (kept(tab) != mine)
+  expect tab.is_enabled("Undo") == (stored_sheet(tab) != mine)
   tab.press("ctrl+z")
-  expect kept(tab) == mine
+  expect stored_sheet(tab) == mine
 }
 
 test "a bus is only lost by an answer, and there's only a question if there's work to lose" (
@@ -115,11 +112,11 @@ test "Save it first saves what another tab has changed since the question was as
   tab = open_with(small_sheet())
   bring_in(tab, :blank)
   changed = edited(small_sheet(), :name)
-  tab.store(:local, "garage-sheet", json.encode(changed), is_heard: each(true, false))
+  store_sheet(tab, changed, is_heard: each(true, false))
   tab.click("Save it first")
   file = tab.downloads()[0]
   expect file.name == "old-yellow.json" and file.text() == json.encode(changed)
-  expect kept(tab) == blank_sheet()
+  expect stored_sheet(tab) == blank_sheet()
 }
 
 test "the question follows the name that another tab gives the bus" {
@@ -132,9 +129,9 @@ test "the question follows the name that another tab gives the bus" {
 test "another tab's work on an example is asked about, even before it has been announced" {
   tab = open_tab("/")
   changed = edited(Example.city.sheet(), :name)
-  tab.store(:local, "garage-sheet", json.encode(changed), is_heard: false)
+  store_sheet(tab, changed, is_heard: false)
   bring_in(tab, :blank)
-  expect tab.texts(css("dialog h2")) == ["Replace Old Yellow?"] and kept(tab) == changed
+  expect tab.texts(css("dialog h2")) == ["Replace Old Yellow?"] and stored_sheet(tab) == changed
 }
 
 test "a bus's own file opens with no question, however many visits have passed" {
@@ -146,7 +143,7 @@ test "a bus's own file opens with no question, however many visits have passed" 
   tab = open_tab("/")
   enter(tab, "Bus name", "Old Yellow")
   tab.click("Undo")
-  expect kept(tab) != mine
+  expect stored_sheet(tab) != mine
   choose_file(tab, "bus-9.json", json.encode(mine))
   expect tab.count(css("dialog")) == 0 and tab.is_disabled("Undo")
 }

@@ -1,7 +1,8 @@
 import test_tabs { BrowserTab, css, open_tab }
 import ../jobs { Job }
 import ../limits { Limits }
-import ../small_bus { enter, figures, open_with, sheet_of, small_sheet }
+import ../page_steps { enter, figures, open_with }
+import ../small_bus { sheet_of, small_sheet }
 import ./record_steps { open_city }
 
 with test_tabs

@@ -4,8 +4,8 @@ import time { Date }
 import ../examples { Example }
 import ../jobs { Job }
 import ../limits { Limits }
+import ../page_steps { choose_file, choose_new_bus, enter, figures, store_sheet, stored_text }
 import ../sheet { Sheet }
-import ../small_bus { choose_file, choose_new_bus, enter, figures }
 
 with test_tabs
 
@@ -83,7 +83,7 @@ fn busy_sheet() -> Sheet {
 fn open_on(screen: Screen, sheet: Sheet, browser: Str = "tab") -> BrowserTab {
   tab = open_blank_tab(browser: browser)
   tab.resize(screen.width, screen.height)
-  tab.store(:local, "garage-sheet", json.encode(sheet))
+  store_sheet(tab, sheet)
   tab.visit("/")
   tab
 }
@@ -108,7 +108,7 @@ fn expect_as_after_enter(figure: Figure, control: Str, screen: Screen, pointer: 
   tab.type(figure.field, figure.typed)
   click_at_bottom(tab, control, screen: screen, pointer: pointer)
 
-  expect tab.stored(:local, "garage-sheet") == model.stored(:local, "garage-sheet")
+  expect stored_text(tab) == stored_text(model)
   expect tab.screen() == model.screen() and tab.downloads() == model.downloads()
   expect tab.texts(css("[aria-current]")) == model.texts(css("[aria-current]"))
   expect tab.count(css("details[open]")) == model.count(css("details[open]"))
@@ -210,7 +210,7 @@ test "nothing gets the click if the figure leaves no plan" {
   click_at_bottom(tab, control, screen: :narrow, pointer: each(Pointer.mouse, Pointer.finger))
   sheet.bus.usage.miles_a_day = 1001
   expect tab.is_visible("No ladder can keep up")
-  expect tab.stored(:local, "garage-sheet") == json.encode(sheet)
+  expect stored_text(tab) == json.encode(sheet)
 }
 
 test "an offer of Undo that the figure withdraws doesn't get the click" {

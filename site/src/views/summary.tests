@@ -1,7 +1,8 @@
 import test_tabs { css }
 import ../examples { Example }
+import ../page_steps { figures, open_with }
 import ../sheet { Sheet }
-import ../small_bus { figures, open_with, small_sheet }
+import ../small_bus { small_sheet }
 import ../workload { Bus }
 
 with test_tabs

@@ -1,7 +1,8 @@
 import json
 import test_tabs { css, open_tab }
 import ../examples { Example }
-import ../small_bus { choose_file, choose_new_bus, enter, figures, open_with, small_sheet }
+import ../page_steps { choose_file, choose_new_bus, enter, figures, open_with, store_text }
+import ../small_bus { small_sheet }
 
 with test_tabs
 
@@ -54,7 +55,7 @@ test "a file that's damaged, or breaks a rule, changes nothing" {
 test "a saved bus that can't be read is owned up to" {
   tab = open_tab("/")
   expect tab.count(css(".alert")) == 0
-  tab.store(:local, "garage-sheet", "nonsense")
+  store_text(tab, "nonsense")
   tab.reload()
   expect tab.is_visible("The bus that was saved here can't be read, so this is an example.")
 }

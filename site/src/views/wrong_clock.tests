@@ -2,8 +2,9 @@
 import test_tabs { BrowserTab, css, open_tab, wait }
 import time { Date }
 import ../calendar { Calendar }
+import ../page_steps { choose_file, choose_new_bus, enter, open_with, stored_text }
 import ../samples { on }
-import ../small_bus { choose_file, choose_new_bus, enter, open_with, small_sheet }
+import ../small_bus { small_sheet }
 import ./record_steps { dues, open_bus_9, save_record, visits }
 
 with test_tabs, Calendar = SetCalendar {}
@@ -76,8 +77,6 @@ test "after a change while the clock was ahead, saving the record starts afresh"
   expect tab.count(css(".clock-behind")) == 0
   expect visits(tab)[..2] == ["May 28, 2027 A $300", "Aug 11, 2027 C $1,400"]
 }
-
-fn stored(tab: BrowserTab) -> Text? { tab.stored(:local, "garage-sheet") }
 
 test "a clock that's ahead costs nothing if the page only looks" {
   tab = open_bus_9()
@@ -176,11 +175,11 @@ test "that isn't a change that another tab's form is refused for" {
   set_clock("2026-03-01")
   enter(tab, "Base interval", "7")
   tab.click("Already in service")
-  before = stored(tab)
+  before = stored_text(tab)
   Calendar.date = on("2027-03-20")
   if each(true, false) { _ = open_tab("/") }
   wait(61s)
-  expect stored(tab) != before
+  expect stored_text(tab) != before
   tab.click("Save the record")
   expect tab.count(css("dialog")) == 0
 }
