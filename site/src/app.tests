@@ -4,7 +4,7 @@ import ./limits { Limits }
 import ./page_steps { figures, open_with }
 import ./sheet { Sheet }
 import ./small_bus { sheet_of }
-import ./views/record_steps { open_bus_9, visits_fit }
+import ./views/diary_steps { open_bus_9, visits_fit }
 
 with test_tabs
 

@@ -1,6 +1,6 @@
 import test_tabs { BrowserTab, css, open_tab, wait }
 import ../page_steps { enter, store_text, stored_text }
-import ./record_steps { open_bus_9, save_record, visits }
+import ./diary_steps { open_bus_9, save_record, visits }
 
 with test_tabs
 

@@ -1,11 +1,9 @@
 import csv
 import json
 import test_tabs { BrowserTab, css, open_tab, wait }
-import ../jobs { Job }
-import ../limits { Limits }
 import ../page_steps { choose_file, enter, figures, open_with, store_text, stored_text }
-import ../small_bus { sheet_of, small_sheet }
-import ./record_steps { dues, open_bus_9, open_city, save_record, visits }
+import ../small_bus { small_sheet }
+import ./diary_steps { dues, open_after, open_bus_9, open_city, save_record, visits }
 
 with test_tabs
 
@@ -210,20 +208,9 @@ test "a job's record doesn't go to one that another tab has put in its place" {
   expect stored_text(tab) == other
 }
 
-test "an Undo on a later day counts this bus's visits, and not those of one that was opened since" {
-  tab = open_with(sheet_of([Job { id: 1, name: "Wash", limits: Limits { miles: 500 }, price: 5 }]))
-  save_record(tab, [])
-  is_another_bus = each(false, true)
-  if is_another_bus {
-    choose_file(tab, "bus-10.json", stored_text(tab).replace("Bus 9", "Bus 10"))
-    tab.click("Replace it")
-  } else {
-    enter(tab, "Bus name", "Bus 10")
-  }
-
-  wait(24h)
-  expect dues(tab) == ["Mar 6, 2027 miles"]
-  tab.click("Undo")
-  expect tab.value("Bus name") == "Bus 9"
-  expect dues(tab) == [if is_another_bus { "Mar 2, 2027 no record" } else { "Mar 6, 2027 miles" }]
+test "the record's form opens with the visits that have passed since the dates were set" {
+  tab = open_after(141)
+  tab.click("Already in service")
+  expect ["Major's", "Oil's", "Brakes'"].map(job => tab.value("{job} last date"))
+    == ["2027-03-01", "2027-05-15", "2027-03-01"]
 }

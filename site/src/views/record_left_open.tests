@@ -3,7 +3,7 @@ import json
 import test_tabs { BrowserTab, css, open_tab, wait }
 import ../page_steps { choose_file, choose_new_bus, enter, store_text, stored_text }
 import ../small_bus { small_sheet }
-import ./record_steps { dues, open_bus_9, save_record, visits }
+import ./diary_steps { dues, open_bus_9, save_record, visits }
 
 with test_tabs
 

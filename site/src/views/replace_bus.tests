@@ -4,11 +4,68 @@ import time { Date }
 import ../examples { Example, blank_sheet }
 import ../jobs { Job }
 import ../limits { Limits }
-import ../page_steps { choose_file, choose_new_bus, enter, open_with, store_sheet, stored_sheet }
+import ../page_steps {
+  choose_file, choose_new_bus, enter, figures, open_with, store_sheet, stored_sheet,
+}
 import ../sheet { Sheet }
 import ../small_bus { small_sheet }
 
 with test_tabs
+
+test "New bus asks first, and Cancel keeps the bus" {
+  tab = open_with(small_sheet())
+  choose_new_bus(tab, "Start with no jobs")
+  expect tab.texts(css("dialog h2")) == ["Replace Bus 9?"] and tab.is_focused("Cancel")
+  tab.click("Cancel")
+  expect tab.count(css("dialog")) == 0 and tab.is_disabled("Undo")
+
+  tab.reload()
+  expect tab.value("Bus name") == "Bus 9" and figures(tab)[..2] == ["75 days", "$3,163"]
+}
+
+test "Save it first downloads a file that brings the bus back" {
+  tab = open_with(small_sheet())
+  tab.click("Save this bus to a file")
+  choose_new_bus(tab, "Start with no jobs")
+  tab.click("Save it first")
+  file = tab.downloads()[1]
+  expect file.name == "bus-9.json" and file == tab.downloads()[0] and tab.is_visible("No jobs yet")
+
+  tab.reload()
+  choose_file(tab, file.name, file.text())
+  expect tab.count(css("dialog")) == 0
+  expect tab.value("Bus name") == "Bus 9" and figures(tab)[..2] == ["75 days", "$3,163"]
+}
+
+test "an example is replaced with no question, until it has dates" {
+  tab = open_tab("/")
+  choose_new_bus(tab, "Example: School bus")
+  expect tab.count(css("dialog")) == 0 and figures(tab)[0] == "45 days"
+  tab.click("Set the dates")
+  dates = tab.texts(css(".date"))
+
+  choose_new_bus(tab, "Example: City bus")
+  tab.click("Replace it")
+  expect figures(tab)[0] == "32 days" and tab.is_visible("Undo that")
+  tab.click("Undo")
+  expect tab.value("Bus name") == "Example school bus"
+  expect tab.texts(css(".date")) == dates and dates[1] == "Thu, Apr 15, 2027"
+}
+
+test "a refused file asks nothing, and one that was canceled can be opened again" {
+  tab = open_with(small_sheet())
+  choose_file(tab, "odd.json", "[1]")
+  expect tab.is_visible("odd.json isn't a bus file from this page, so nothing has changed.")
+  expect tab.count(css("dialog")) == 0
+
+  for _ in 0..2 {
+    choose_file(tab, "coach.json", json.encode(Example.coach.sheet()))
+    expect tab.is_visible("Replace Bus 9?") and tab.is_focused("Cancel")
+    tab.press("escape")
+    expect tab.value("Bus name") == "Bus 9" and figures(tab)[..2] == ["75 days", "$3,163"]
+    expect tab.count(css("dialog")) == 0 and tab.is_disabled("Undo")
+  }
+}
 
 // Every way that a bus can come in.
 type Source = blank | example(Example) | file

@@ -3,7 +3,7 @@ import ../jobs { Job }
 import ../limits { Limits }
 import ../page_steps { enter, figures, open_with }
 import ../small_bus { sheet_of, small_sheet }
-import ./record_steps { open_city }
+import ./diary_steps { open_city }
 
 with test_tabs
 

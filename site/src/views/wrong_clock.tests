@@ -5,7 +5,7 @@ import ../calendar { Calendar }
 import ../page_steps { choose_file, choose_new_bus, enter, open_with, stored_text }
 import ../samples { on }
 import ../small_bus { small_sheet }
-import ./record_steps { dues, open_bus_9, save_record, visits }
+import ./diary_steps { dues, open_bus_9, save_record, visits }
 
 with test_tabs, Calendar = SetCalendar {}
 

@@ -1,5 +1,5 @@
-// Fills in the service record, and reads back what the page makes of it.
-import test_tabs { BrowserTab, css, open_tab }
+// Starts a bus's dates, from a day or from its service record, and reads back what's listed.
+import test_tabs { BrowserTab, css, open_tab, wait }
 import ../examples { Example }
 import ../page_steps { open_with }
 import ../small_bus { small_sheet }
@@ -58,4 +58,13 @@ pub fn visits_fit(tab: BrowserTab) -> Bool {
   parts = tab.bounding_boxes(css(".visits :is(.date, .letter, .jobs, .catch-up, .bill)"))
   not tab.overflows_horizontally(css("html, .visits, .visits td"))
     and parts.all(part => box.x <= part.x and part.x + part.width <= box.x + box.width)
+}
+
+// The small bus, so many days after its dates were set.
+pub fn open_after(days: Int) -> BrowserTab {
+  tab = open_with(small_sheet())
+  tab.click("Set the dates")
+  tab.close()
+  wait(24h * days)
+  open_tab("/")
 }

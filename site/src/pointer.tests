@@ -1,11 +1,12 @@
+// A click or a tap that leaves a figure's field, which has to do just what it would after Enter.
 import json
 import test_tabs { BrowserTab, css, open_blank_tab, open_tab }
 import time { Date }
-import ../examples { Example }
-import ../jobs { Job }
-import ../limits { Limits }
-import ../page_steps { choose_file, choose_new_bus, enter, figures, store_sheet, stored_text }
-import ../sheet { Sheet }
+import ./examples { Example }
+import ./jobs { Job }
+import ./limits { Limits }
+import ./page_steps { choose_file, choose_new_bus, enter, figures, store_sheet, stored_text }
+import ./sheet { Sheet }
 
 with test_tabs
 
