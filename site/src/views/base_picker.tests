@@ -60,6 +60,17 @@ test "a chosen base gives way when it would overrun a limit" {
   expect tab.is_visible("Your base of 80 days no longer fits, so the cheapest is used.")
 }
 
+test "a chosen base that gave way is used again once it fits, even after a reload" {
+  tab = open_with(small_sheet())
+  enter(tab, "Base interval", "80")
+  enter(tab, "Engine hours a day", "10.5")
+  expect figures(tab)[0] == "75 days" and tab.count(css(".alert")) == 1
+
+  tab.reload()
+  enter(tab, "Engine hours a day", "10")
+  expect figures(tab)[..2] == ["80 days", "$3,954"] and tab.count(css(".alert")) == 0
+}
+
 test "visits can be kept to one weekday, unless a job can't wait a week" {
   tab = open_with(small_sheet())
   tab.click("Keep visits on one weekday")

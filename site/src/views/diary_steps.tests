@@ -38,6 +38,8 @@ pub fn open_city(engine_service: Str, others: Str) -> BrowserTab {
   tab
 }
 
+pub fn last_done(tab: BrowserTab) -> List<Text> { tab.texts(css(".last-done")) }
+
 // For example, "Apr 22, 2027 hours" for each job.
 pub fn dues(tab: BrowserTab) -> List<Text> {
   (days, reasons) = (tab.texts(css(".due-day")), tab.texts(css(".dues .reason")))

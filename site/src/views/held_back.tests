@@ -38,6 +38,24 @@ test "a change that leaves no job too long keeps its dates" {
   expect tab.texts(css(".date"))[0] == "Mon, Jul 19, 2027"
 }
 
+test "a job that's added after the start counts from the start" {
+  tab = open_after(10)
+  tab.click("Add a job")
+  tab.type("Job name", "Belts")
+  tab.type("Months", "12")
+  enter(tab, "Price", "50")
+  expect visits(tab) == [
+    "May 15, 2027 A $300",
+    "Jul 29, 2027 B $600",
+    "Oct 12, 2027 A $300",
+    "Dec 26, 2027 C $1,450",
+    "Mar 10, 2028 A $300",
+  ]
+
+  tab.click("Already in service")
+  expect tab.value("Belts' last date") == "2027-03-01"
+}
+
 test "a job that's added late isn't taken to have had the visits of one that was removed" {
   tab = open_after(160)
   tab.click("Change Brakes")

@@ -7,8 +7,8 @@ import ../limits { Limits }
 import ../page_steps { choose_file, enter, open_with, stored_text }
 import ../samples { on }
 import ../sheet { Sheet }
-import ../small_bus { sheet_of }
-import ./diary_steps { dues, open_after, save_record, visits }
+import ../small_bus { sheet_of, small_sheet }
+import ./diary_steps { dues, last_done, open_after, open_bus_9, save_record, visits }
 
 with test_tabs
 
@@ -92,4 +92,31 @@ test "an Undo on a later day counts this bus's visits, and not those of one that
   tab.click("Undo")
   expect tab.value("Bus name") == "Bus 9"
   expect dues(tab) == [if is_another_bus { "Mar 2, 2027 no record" } else { "Mar 6, 2027 miles" }]
+}
+
+test "a Set the dates that's undone on a later day leaves every job done on the day that was set" {
+  tab = open_bus_9()
+  tab.click("Set the dates")
+  wait(24h)
+  tab.click("Undo")
+  expect last_done(tab) == List.filled(3, "Mar 1, 2027")
+  expect dues(tab) == ["Dec 29, 2027 months", "May 20, 2027 hours", "Jul 29, 2027 miles"]
+  expect visits(tab)[0] == "May 15, 2027 A $300"
+}
+
+test "an Undo on a later day keeps the due days of a heavier route, with or without readings" {
+  tab = open_with(small_sheet())
+  save_record(tab, [
+    ("Today's odometer", "52,500"),
+    ("Major's last date", "2026-12-01"),
+    ("Oil's last date", "2027-02-01"),
+    ("Oil's odometer", "50,000"),
+    ("Brakes' last date", "2027-02-01"),
+  ])
+
+  enter(tab, "Miles a day", "200")
+  wait(24h)
+  tab.click("Undo")
+  expect dues(tab)[1..] == ["Apr 2, 2027 miles", "Apr 17, 2027 miles"]
+  expect visits(tab)[..3] == ["Apr 2, 2027 B $600", "Jun 16, 2027 A $300", "Aug 30, 2027 C $1,400"]
 }

@@ -3,7 +3,7 @@ import json
 import test_tabs { BrowserTab, css, open_tab, wait }
 import ../page_steps { choose_file, enter, figures, open_with, store_text, stored_text }
 import ../small_bus { small_sheet }
-import ./diary_steps { dues, open_after, open_bus_9, open_city, save_record, visits }
+import ./diary_steps { dues, last_done, open_after, open_bus_9, open_city, save_record, visits }
 
 with test_tabs
 
@@ -81,7 +81,7 @@ test "a job that's overdue, or has no record, is caught up today" {
   ])
 
   expect dues(tab)[1..] == ["Apr 22, 2027 hours", "Mar 1, 2027 {mark}"]
-  expect tab.texts(css(".last-done"))[1] == "Feb 1, 2027"
+  expect last_done(tab)[1] == "Feb 1, 2027"
   expect visits(tab)[..4]
     == ["Mar 1, 2027 A $600", "May 15, 2027 B $600", "Jul 29, 2027 A $300", "Oct 12, 2027 C $1,400"]
   expect tab.texts(css(".catch-up")) == ["Catch-up Brakes"]
@@ -91,7 +91,8 @@ test "a job that's overdue, or has no record, is caught up today" {
   expect dues(tab)[1] == "Mar 22, 2027 hours"
 }
 
-test "a job that's taken out of a larger one still has what was entered for it" {
+// Oil takes Major's record, which is later than its own.
+fn open_with_oil_in_major() -> BrowserTab {
   tab = open_with(small_sheet())
   save_record(tab, [
     ("Today's odometer", "52,500"),
@@ -102,14 +103,31 @@ test "a job that's taken out of a larger one still has what was entered for it" 
     ("Brakes' last date", "2027-02-15"),
   ])
 
+  tab
+}
+
+fn take_oil_out_of_major(tab: BrowserTab) {
+  tab.click("Change Oil")
+  tab.type("Included in", "No larger job")
+  tab.click("Save job")
+}
+
+test "a job that's taken out of a larger one goes by that one's record until the form is saved" {
+  tab = open_with_oil_in_major()
+  take_oil_out_of_major(tab)
+  tab.reload()
+  expect last_done(tab)[1] == "Feb 15, 2027" and dues(tab)[1] == "May 6, 2027 hours"
+  expect visits(tab)[0] == "May 1, 2027 A $300"
+}
+
+test "a job that's taken out of a larger one still has what was entered for it" {
+  tab = open_with_oil_in_major()
   is_major_removed = each(false, true)
   if is_major_removed {
     tab.click("Change Major")
     tab.click("Remove job")
   } else {
-    tab.click("Change Oil")
-    tab.type("Included in", "No larger job")
-    tab.click("Save job")
+    take_oil_out_of_major(tab)
   }
 
   tab.click("Already in service")

@@ -22,6 +22,14 @@ test "a new bus replaces the old one, which can be brought back" {
   expect tab.value("Bus name") == "Example school bus"
 }
 
+test "Undo takes back the last 100 changes, and no more" {
+  set_time_limit(120s)
+  tab = open_with(small_sheet())
+  for cost in 101..=201 { enter(tab, "Off-road cost a visit", "{cost}") }
+  for _ in 0..100 { tab.click("Undo") }
+  expect tab.is_disabled("Undo") and tab.value("Off-road cost a visit") == "101"
+}
+
 test "a saved file opens as the same plan in another browser" {
   tab = open_with(small_sheet())
   enter(tab, "Base interval", "80")

@@ -2,10 +2,10 @@
 import test_tabs { BrowserTab, css, open_tab, wait }
 import time { Date }
 import ../calendar { Calendar }
-import ../page_steps { choose_file, choose_new_bus, enter, open_with, stored_text }
+import ../page_steps { choose_file, choose_new_bus, enter, open_with, store_text, stored_text }
 import ../samples { on }
 import ../small_bus { small_sheet }
-import ./diary_steps { dues, open_bus_9, save_record, visits }
+import ./diary_steps { dues, last_done, open_bus_9, save_record, visits }
 
 with test_tabs, Calendar = SetCalendar {}
 
@@ -28,8 +28,6 @@ fn expect_warning(tab: BrowserTab, today: Str, last_changed: Str) {
   )
   expect dues(tab) == [] and visits(tab) == []
 }
-
-fn last_done(tab: BrowserTab) -> List<Text> { tab.texts(css(".last-done")) }
 
 test "a change while the clock is behind keeps the record" {
   tab = open_bus_9()
@@ -182,4 +180,74 @@ test "that isn't a change that another tab's form is refused for" {
   expect stored_text(tab) != before
   tab.click("Save the record")
   expect tab.count(css("dialog")) == 0
+}
+
+test "a heavier route that's entered meanwhile shortens each limit, on the page and in its file" {
+  tab = open_bus_9()
+  set_clock("2026-03-01")
+  enter(tab, "Miles a day", "200")
+  tab.click("Save this bus to a file")
+  expect tab.downloads()[0].text() == old_file()
+  set_clock("2027-03-20")
+  expect_heavier_route(tab)
+
+  office = open_tab("/", browser: "office")
+  choose_file(office, "bus-9.json", tab.downloads()[0].text())
+  expect_heavier_route(office)
+}
+
+test "so it does for a bus that an earlier version of the page stored or saved to a file" {
+  set_clock("2027-03-20")
+  tab = open_tab("/")
+  if each(true, false) {
+    choose_file(tab, "bus-9.json", old_file())
+  } else {
+    store_text(tab, old_file())
+    tab.reload()
+  }
+
+  expect_heavier_route(tab)
+}
+
+fn expect_heavier_route(tab: BrowserTab) {
+  expect last_done(tab) == since_march_14
+  expect dues(tab)[1..] == ["Apr 28, 2027 miles", "May 28, 2027 miles"]
+  expect visits(tab)[..2] == ["Apr 26, 2027 B $600", "Jun 2, 2027 A $300"]
+}
+
+// What the page wrote in January 2027, for Bus 9 at 200 miles a day with its clock behind.
+fn old_file() -> Text {
+  bus = `"bus":{"name":"Bus 9","usage":{"miles_a_day":100.00,"hours_a_day":10.00,"days_a_week":7},`
+    + `"visit_cost":100.00}`
+  jobs = `"jobs":{"all":[{"id":1,"name":"Major","limits":{"months":10},"price":1000.00},{"id":2,`
+    + `"name":"Oil","limits":{"miles":9000,"hours":800},"price":200.00,"included_in":1},{"id":3,`
+    + `"name":"Brakes","limits":{"miles":15000,"months":12},"price":300.00}]},"prefers_weeks":false`
+  in_service = `"in_service":{"record":{"now":{"date":"2027-03-01"},"day":"2027-03-01","entries":[`
+    + `{"id":1,"entered":{"date":"2026-12-01"},"taken":{"date":"2026-12-01"},`
+    + `"kept":{"due":{"date":"2027-09-30","cause":{"limit":"months"}},"limit":303}},`
+    + `{"id":2,"entered":{"date":"2027-02-01"},"taken":{"date":"2027-02-01"},`
+    + `"kept":{"due":{"date":"2027-04-22","cause":{"limit":"hours"}},"limit":80}},`
+    + `{"id":3,"entered":{"date":"2026-10-15"},"taken":{"date":"2026-10-15"},`
+    + `"kept":{"due":{"date":"2027-03-14","cause":{"limit":"miles"}},"limit":150}}]},`
+    + `"way":{"start":"2026-10-15","first":"2027-03-14","is_chosen":false,"base":75,"slots":[`
+    + `{"id":1,"interval":300,"date":"2027-08-11"},{"id":2,"interval":75,"date":"2027-03-14"},`
+    + `{"id":3,"interval":150,"date":"2027-03-14"}]}}`
+
+  heavier = bus.replace(`"miles_a_day":100`, `"miles_a_day":200`)
+  "\{{heavier},{jobs},\"logbook\":\{\"day\":0,\"entries\":[]},{in_service},"
+    + "\"as_listed\":\{{bus},{jobs},{in_service}}}"
+}
+
+test "a figure that's put back meanwhile, or a lighter one, moves no due day" {
+  tab = open_bus_9()
+  set_clock("2026-03-01")
+  if each(true, false) {
+    for miles in ["200", "100"] { enter(tab, "Miles a day", miles) }
+  } else {
+    enter(tab, "Engine hours a day", "9")
+  }
+
+  set_clock("2027-03-20")
+  expect dues(tab)[1..] == ["Jun 2, 2027 hours", "Aug 11, 2027 miles"]
+  expect visits(tab)[0] == "May 28, 2027 A $300"
 }
