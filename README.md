@@ -236,7 +236,7 @@ For every bus and list of jobs, at the daily use that was entered:
 - Those dates are given just when every job's next visit is in time, going by the page's notes of
   when the job was last done and of its shortest limit since (`logbook.stet`, `diary.stet`).
 - After **Set the dates**, when the page goes on to a later day, its notes have a limit for every job
-  that's no longer than the one that stood overnight, with or without a ladder (`logging.stet`). That
+  that's no longer than the one that stood overnight, with or without a ladder (`passing_days.stet`). That
   it then lasts until the job is next done, and through an Undo, is only tested.
 - The spreadsheet has a heading and a row for each visit that it's given, with the date, the
   service, the total and every job's name. Just the jobs that aren't part of that service are marked
@@ -264,7 +264,7 @@ For a bus that's already in service:
 - A first visit is from today to one base interval away, and no later than any due day. A chosen day
   is used if it's such a day (`way.stet`).
 - Bringing a record up to today never moves the day of its last change back, whatever the clock says
-  (`logging.stet`). That its entries and visits are kept, and what Undo does, are only tested.
+  (`passing_days.stet`). That its entries and visits are kept, and what Undo does, are only tested.
 
 ## Where the proofs stop
 

@@ -7,12 +7,14 @@ import extra/undo
 import ./diary { as_spreadsheet, dates_for }
 import ./jobs { Job }
 import ./limits { Amount, Limits }
-import ./logging { brought_back, caught_up, start_over }
 import ./page_steps { enter, open_with }
+import ./passing_days { up_to_date }
 import ./plan { plan_for }
 import ./samples { on }
 import ./sheet { Sheet }
 import ./small_bus { sheet_of }
+import ./starting { start_from_date }
+import ./undoing { brought_back }
 
 const three_jobs: List<Job> = [
   Job { id: 1, name: "Oil", limits: Limits { miles: 1500 }, price: 50 },
@@ -77,7 +79,7 @@ test "whatever is changed, and whenever, no listed visit finds a job past its li
 ) {
   var bus = Driven { date: first_day.plus_days(-started_ago) else panic("that's a date") }
   var sheet = sheet_of(three_jobs), history = undo.History<Sheet>.new()
-  start_over(edit sheet, bus.date, first_day)
+  start_from_date(edit sheet, bus.date, first_day)
   bus.drive(started_ago, [])
 
   for step in steps {
@@ -85,7 +87,7 @@ test "whatever is changed, and whenever, no listed visit finds a job past its li
     bus.drive(step.days_before, visits)
 
     // Time alone never takes the dates away.
-    sheet = caught_up(sheet, bus.date)
+    sheet = up_to_date(sheet, bus.date)
     expect rows_for(sheet, bus.date).is_empty() == visits.is_empty()
 
     var next = copy sheet
@@ -98,7 +100,7 @@ test "whatever is changed, and whenever, no listed visit finds a job past its li
     })
 
     if step.change == :undo and history.undo(edit next) {
-      next = brought_back(next, sheet, bus.date)
+      next = brought_back(next, sheet, bus.date, shares_past: true, spells: [])
     }
 
     sheet = next

@@ -8,12 +8,14 @@ import ./due { Readings, days_after }
 import ./jobs { Job }
 import ./ladder { Ladder }
 import ./limits { Amount, Limits }
-import ./logging { Spell, brought_back, caught_up, join_on, known_record, start_from }
+import ./passing_days { known_record, up_to_date }
 import ./record { Record }
 import ./samples { on, planned }
 import ./sheet { Sheet }
 import ./slow_joining { SlowVisit, slow_cheapest, slow_visits }
 import ./small_bus { sheet_of }
+import ./starting { join_on, start_from_record }
+import ./undoing { Spell, brought_back }
 
 const first_day = on("2027-03-01")
 
@@ -32,7 +34,7 @@ data Shown { ladder: Ladder, dues: List<Int>, bookings: List<Booking>, visits: L
 
 fn shown(sheet: Sheet, today: Date) -> Shown {
   plan = planned(sheet)
-  in_service = caught_up(sheet, today).in_service else panic("there's no record")
+  in_service = up_to_date(sheet, today).in_service else panic("there's no record")
   bookings = joined_visits(plan, in_service)
   Shown {
     dues: in_service.dues(plan.ladder).map(due => time.days_between(today, due)),
@@ -107,7 +109,7 @@ fn start(pasts: [Past?]) -> (Sheet, Driven) {
   }))
 
   now = Readings { date: first_day, miles: 50_000 }
-  start_from(edit sheet, Record(now, entered, sheet.jobs, sheet.bus.usage))
+  start_from_record(edit sheet, Record(now, entered, sheet.jobs, sheet.bus.usage))
 
   // Minor was done with Major, and Oil with Minor.
   var bus = Driven { date: first_day, miles_since }, latest = pasts[3]
@@ -119,7 +121,7 @@ fn start(pasts: [Past?]) -> (Sheet, Driven) {
     }
   }
 
-  (caught_up(sheet, first_day), bus)
+  (up_to_date(sheet, first_day), bus)
 }
 
 type Change =
@@ -169,7 +171,7 @@ test "whatever is changed, and whenever, a working bus keeps inside its limits a
     to_come = listed.bookings.filter(booking => booking.date >= bus.date)
     expect before.bookings[..to_come.size] == to_come
 
-    var next = caught_up(sheet, bus.date)
+    var next = up_to_date(sheet, bus.date)
     if next != sheet {
       spells.push(Spell { usage: sheet.bus.usage, until: bus.date })
     }
@@ -181,13 +183,16 @@ test "whatever is changed, and whenever, a working bus keeps inside its limits a
         history.redo(edit next)
       }
 
-      if has_moved { sheet = brought_back(next, sheet, bus.date, spells: spells) }
+      if has_moved {
+        sheet = brought_back(next, sheet, bus.date, shares_past: true, spells: spells)
+      }
+
       chosen = if sheet.in_service?.way is some(way) and way.is_chosen { way.first } else { none }
       continue
     }
 
     history.change(edit next, it => make(step.change, edit it, bus.date)) catch _ { continue }
-    sheet = caught_up(next, bus.date)
+    sheet = up_to_date(next, bus.date)
     after = shown(sheet, bus.date)
     if step.change is :first_day(pick) { chosen = days_after(bus.date, pick) }
     if step.change is not :first_day(_) and not after.must_join(before) {
@@ -212,15 +217,15 @@ data Garage {
 
 // Does what the page does, on the day that the computer says it is, and then goes through a file.
 fn Garage.change_on(edit self, date: Date, change: Change) {
-  var next = caught_up(@sheet, date)
+  var next = up_to_date(@sheet, date)
   if next != @sheet { @spells.push(Spell { usage: next.bus.usage, until: date }) }
   if change is :undo | :redo {
     has_moved = if change == :undo { @history.undo(edit next) } else { @history.redo(edit next) }
     if not has_moved { return }
-    next = brought_back(next, @sheet, date, spells: @spells)
+    next = brought_back(next, @sheet, date, shares_past: true, spells: @spells)
   } else {
     @history.change(edit next, it => make(change, edit it, date)) catch _ { return }
-    next = caught_up(next, date)
+    next = up_to_date(next, date)
   }
 
   @sheet = json.decode_strict<Sheet>(json.encode(next)) catch _ { panic("it's the page's own") }
@@ -228,7 +233,7 @@ fn Garage.change_on(edit self, date: Date, change: Change) {
 
 // When the page says that each of these jobs was last done.
 fn last_done(jobs: [Job], sheet: Sheet, date: Date) -> List<Readings?> {
-  record = known_record(caught_up(sheet, date), date) else panic("there's no record")
+  record = known_record(up_to_date(sheet, date), date) else panic("there's no record")
   jobs.map(job => record.entry_for(job).last())
 }
 

@@ -11,14 +11,14 @@ import ./entry { BusField }
 import ./examples { Example, is_ready_made }
 import ./ladder { Interval }
 import ./logbook { Logbook }
-import ./logging {
-  Spell, brought_back, caught_up, day_awaited, has_change_to_start, is_unchanged, join_from_logbook,
-  join_on, known_record, start_from, start_over,
-}
+import ./passing_days { is_unchanged, known_record, up_to_date }
 import ./plan { plan_for }
 import ./record_draft { RecordDraft, outdated }
 import ./sheet { Sheet }
+import ./starting { join_on, start_from_date, start_from_logbook, start_from_record }
+import ./undoing { Spell, brought_back }
 import ./words
+import ./wrong_clock { has_change_to_start, is_clock_behind }
 
 // `bus_number` goes up at each New bus or Open, so that Undo can't give one bus another's visits.
 // So it does at a fresh start from an earlier day, since the two have different pasts.
@@ -71,7 +71,7 @@ action offer_undo(news: Text) {
 // Another tab may have saved a change that this one hasn't heard of yet.
 fn newest_sheet() -> Sheet {
   @store.read_again()
-  caught_up(@sheet, calendar.today)
+  up_to_date(@sheet, calendar.today)
 }
 
 fn newest_step() -> Step {
@@ -84,8 +84,6 @@ fn newest_step() -> Step {
   Step { sheet: newest, bus_number: @bus_number }
 }
 
-fn is_clock_behind(of: Sheet) -> Bool { day_awaited(of, calendar.today) is not none }
-
 fn save(next: Sheet) {
   @store.set(next)
   offer_undo.stop()
@@ -97,10 +95,11 @@ fn change<E>(make_change: fn(edit Sheet) fails E) fails E {
   var next = copy before
   @history.change(edit next, it => make_change(edit it.sheet))
 
-  // Another tab would take a sheet that has only been caught up for a change.
+  // Another tab would take a sheet that has only been brought up to date for a change.
   if next == before { return }
-  save(caught_up(next.sheet, calendar.today))
-  if is_clock_behind(before.sheet) and not is_clock_behind(next.sheet) { @bus_number += 1 }
+  save(up_to_date(next.sheet, calendar.today))
+  was_behind = is_clock_behind(before.sheet, calendar.today)
+  if was_behind and not is_clock_behind(next.sheet, calendar.today) { @bus_number += 1 }
 }
 
 fn bring_back(step: Step) {
@@ -109,7 +108,7 @@ fn bring_back(step: Step) {
       step.sheet,
       @sheet,
       calendar.today,
-      is_same_bus: step.bus_number == @bus_number,
+      shares_past: step.bus_number == @bus_number,
       spells: @spells.get(step.bus_number) else [],
     )
   )
@@ -148,7 +147,7 @@ pub fn prefer_weeks(is_preferred: Bool) {
 }
 
 pub fn start_on(date: Date?) {
-  change(it => if it.start != date { start_over(edit it, date, calendar.today) })
+  change(it => if it.start != date { start_from_date(edit it, date, calendar.today) })
 }
 
 pub fn record_draft() -> RecordDraft {
@@ -160,10 +159,10 @@ pub fn record_draft() -> RecordDraft {
 pub fn save_record(draft: RecordDraft) {
   @store.read_again()
   if is_form_outdated() { fail outdated }
-  change(it => start_from(edit it, draft.to_record(it.jobs, it.bus.usage, calendar.today)))
+  change(it => start_from_record(edit it, draft.to_record(it.jobs, it.bus.usage, calendar.today)))
 }
 
-pub fn catch_up() { change(it => join_from_logbook(edit it, calendar.today)) }
+pub fn catch_up() { change(it => start_from_logbook(edit it, calendar.today)) }
 
 // With none, it's the cheapest day. Returns false if the day isn't allowed.
 pub fn choose_first_visit(date: Date?) -> Bool {
@@ -183,12 +182,12 @@ pub fn save_file() {
 // Whether anything that the mechanic has entered would go if `next` took this sheet's place.
 pub fn would_lose_work(next: Sheet) -> Bool {
   newest = newest_sheet()
-  not is_ready_made(newest) and newest != caught_up(next, calendar.today)
+  not is_ready_made(newest) and newest != up_to_date(next, calendar.today)
 }
 
 pub fn replace_sheet(next: Sheet, news: Str) {
   // With no change there's no step, and Undo would take back an earlier one.
-  if caught_up(next, calendar.today) == newest_sheet() { return }
+  if up_to_date(next, calendar.today) == newest_sheet() { return }
   change(it => it = next)
   @bus_number += 1
   offer_undo(news)

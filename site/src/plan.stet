@@ -75,6 +75,10 @@ pub fn plan_for(sheet: Sheet) -> Outcome {
   })
 }
 
+pub fn ladder_for(sheet: Sheet) -> Ladder? {
+  if plan_for(sheet) is :planned(plan) { plan.ladder } else { none }
+}
+
 fn trial(search: Search, base: Interval) -> Trial {
   Trial { base, year: year_on(search.ladder_on(base)) }
 }

@@ -36,7 +36,7 @@ fn row_of(job: Job?, readings: Readings?) -> Row {
 
 pub data RecordDraft { today: Row, rows: List<Row> }
 
-// `record` has been caught up, if there is one.
+// `record` is up to date, if there is one.
 pub fn RecordDraft.of(record: Record?, jobs: Jobs, today: Date) -> RecordDraft {
   now = if record is some(known) and known.now.date == today { some(known.now) } else { none }
   RecordDraft {

@@ -1,8 +1,9 @@
 import ./diary { joined_visits }
 import ./due { days_after }
-import ./logging { caught_up, known_record, start_from }
+import ./passing_days { known_record, up_to_date }
 import ./samples { job, on, planned }
 import ./small_bus { sheet_of }
+import ./starting { start_from_record }
 
 type Id = Int where 0 <= it <= 3
 type Age = Int where 0 <= it <= 30
@@ -30,8 +31,8 @@ test "the form has what was entered for each job, or its last listed visit, what
   }))
 
   now = Readings { date: today, miles: 50_000 }
-  start_from(edit sheet, Record(now, expected, sheet.jobs, sheet.bus.usage))
-  sheet = caught_up(sheet, today)
+  start_from_record(edit sheet, Record(now, expected, sheet.jobs, sheet.bus.usage))
+  sheet = up_to_date(sheet, today)
 
   for change in changes {
     match change {
@@ -51,7 +52,7 @@ test "the form has what was entered for each job, or its last listed visit, what
       }
     }
 
-    sheet = caught_up(sheet, today)
+    sheet = up_to_date(sheet, today)
     expect RecordDraft.of(known_record(sheet, today), sheet.jobs, today).rows
       == sheet.jobs.all.map(it => row_of(it, expected[it.id]))
   }

@@ -24,6 +24,12 @@ pub data Sheet {
 
 pub Sheet is Json
 
+// It's 0 until the start has passed.
+pub fn Sheet.days_since_start(self, today: Date) -> Size {
+  start = @start else return 0
+  max(0, time.days_between(start, today))
+}
+
 // All that a working bus's visits are listed from.
 pub data Listed {
   bus: Bus,

@@ -2,7 +2,7 @@
 import locale
 import ../calendar
 import ../garage
-import ../logging { day_awaited }
+import ../wrong_clock { day_awaited }
 
 pub view ClockBehind() {
   if day_awaited(garage.sheet, calendar.today) is some(day) {

@@ -12,10 +12,11 @@ import ../garage
 import ../in_service { InService }
 import ../jobs { Money }
 import ../logbook { Overrun }
-import ../logging { day_awaited, in_service_on }
+import ../passing_days { in_service_on }
 import ../plan { Plan }
 import ../printing
 import ../words
+import ../wrong_clock { day_awaited }
 import ./due_table { DueTable }
 import ./first_visit { FirstVisit }
 import ./record_dialog { open_record }
