@@ -18,18 +18,18 @@ pub fn InService.dues(self, ladder: Ladder) -> List<Date> {
 
 // Goes on to `today`. The bus has run on these figures since the record's day, and has had the
 // visits that were listed, of which there were none if it had no ladder.
-pub fn InService.go_to(edit self, today: Date, jobs: Jobs, usage: Usage, ladder: Ladder?) {
+pub fn InService.run_until(edit self, today: Date, jobs: Jobs, usage: Usage, ladder: Ladder?) {
+  @record.forget_impossible(jobs)
+
   // The clock may be wrong, so nothing is taken back.
-  if today < @record.day { return @record.skip_to(@record.day, jobs) }
+  if today < @record.day { return }
 
   if today > @record.day {
-    // A file may have been written by hand.
-    @record.skip_to(@record.day, jobs)
     if ladder is some(kept_to) { @make_visits(kept_to, today) }
+    @record.advance_day(today, jobs)
     @record.keep_limits(jobs, usage)
   }
 
-  @record.skip_to(today, jobs)
   if ladder is some(current) { @settle(current) }
 }
 
@@ -44,7 +44,7 @@ fn InService.make_visits(edit self, ladder: Ladder, today: Date) {
     @record.note_visit(stop.item.job, days_after(way.start, day))
   }
 
-  @record.skip_to(today, ladder.workload.jobs)
+  @record.advance_day(today, ladder.workload.jobs)
   way.book(ladder, @dues(ladder), today)
   @way = way
 }
@@ -65,11 +65,20 @@ fn InService.settle(edit self, ladder: Ladder) {
   }
 }
 
-// For one that Undo has brought back from an earlier day, when the bus has gone by `later` since.
-pub fn InService.take_later(edit self, later: InService, jobs: Jobs) {
-  // The dates that it had are out of date once the bus has had a visit.
-  if later.record.entries.any(entry => entry.has_visit_since(@record.day)) { @way = later.way }
-  @record.take_later(later.record, jobs)
+// Goes on to `day`, for a bus that hasn't kept to these dates since the record's day. It has run on
+// each of `usages`, and has had the visits of any `later` record.
+pub fn InService.resume_on(edit self, day: Date, jobs: Jobs, usages: [Usage], later: InService?) {
+  // These come first. A job that has had a visit since starts afresh, from what `later` has for it.
+  for usage in usages { @record.keep_limits(jobs, usage) }
+
+  if later is some(kept_to) {
+    // The dates that it had are out of date once the bus has had a visit.
+    has_had_visit = kept_to.record.entries.any(entry => entry.has_visit_since(@record.day))
+    if has_had_visit { @way = kept_to.way }
+    @record.take_later(kept_to.record, jobs)
+  }
+
+  @record.advance_day(day, jobs)
 }
 
 // With none, it's the cheapest day. Returns false, and changes nothing, if the day isn't allowed.

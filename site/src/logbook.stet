@@ -1,12 +1,14 @@
 // When each job was last done, going by the dates that the page has given. A ladder is only safe
 // for a bus that has had its earlier visits, so one that's changed after the start is checked here.
+// past.stet says how this compares with a working bus's record.
 import json { Json }
 import ./jobs { Job, Jobs }
 import ./ladder { Ladder, Placed }
 import ./limits { Days, Usage }
+import ./past { ShortestLimit }
 
 // The job with this id was last done so many days after the start. `limit` is the shortest that it
-// has had since, as a lighter day's use doesn't give back the miles that have been run.
+// has had since.
 pub data Entry { id: Size, done_on: Size, limit: Days }
 pub Entry is Json
 
@@ -72,8 +74,18 @@ pub fn Logbook.overrun(self, ladder: Ladder) -> Overrun? {
   none
 }
 
+// Goes on to a later `day`. The bus has run on these figures since the logbook's day, and has had
+// the visits that were listed, of which there were none if it had no ladder.
+pub fn Logbook.run_until(edit self, day: Size, jobs: Jobs, usage: Usage, ladder: Ladder?) {
+  require day > @day
+
+  if ladder is some(kept_to) { @make_visits(kept_to, day) }
+  @set_day(day, jobs)
+  @keep_limits(jobs, usage)
+}
+
 // Goes on to `day`, with the visits that this ladder had dates for in between.
-pub fn Logbook.follow(edit self, ladder: Ladder, day: Size) {
+fn Logbook.make_visits(edit self, ladder: Ladder, day: Size) {
   require day > @day
 
   had_dates = @overrun(ladder) is none
@@ -89,19 +101,23 @@ pub fn Logbook.follow(edit self, ladder: Ladder, day: Size) {
   @day = day
 }
 
-// Goes on to `day` with no visits. It forgets a job that's gone, whose id another may take, and a
-// visit that hasn't come yet, which a clock that was wrong would leave.
-pub fn Logbook.skip_to(edit self, day: Size, jobs: Jobs) {
+// Goes forward or back to `day`, with no visits. It forgets a job that's gone, whose id another may
+// take, and a visit that hasn't come yet, which a clock that was wrong would leave.
+pub fn Logbook.set_day(edit self, day: Size, jobs: Jobs) {
   @entries.retain(entry => jobs.get(entry.id) is not none and entry.done_on < day)
   @day = day
 }
 
-// Takes any shorter limits that a `later` logbook has, but none of its visits.
-pub fn Logbook.take_limits(edit self, later: Logbook) {
-  for other in later.entries {
+pub fn Logbook.shortest_limits(self) -> List<ShortestLimit> {
+  @entries.map(entry => ShortestLimit { id: entry.id, limit: entry.limit })
+}
+
+// Takes the shorter limits that a `later` logbook or record has, but none of its visits.
+pub fn Logbook.take_later(edit self, later: [ShortestLimit]) {
+  for other in later {
     match @entries.find_where(entry => entry.id == other.id) {
       some(i) => @entries[i].limit = min(@entries[i].limit, other.limit)
-      none => @entries.push(Entry { ..other, done_on: 0 })
+      none => @entries.push(Entry { id: other.id, done_on: 0, limit: other.limit })
     }
   }
 }

@@ -8,7 +8,7 @@ fn ladder_on(base: Int, times: Int) -> Ladder {
 // The jobs are done every 10 and every 40 days, until this one.
 fn kept_until(day: Size) -> Logbook {
   var logbook = Logbook {}
-  logbook.follow(ladder_on(10, 4), day)
+  logbook.make_visits(ladder_on(10, 4), day)
   logbook
 }
 
@@ -36,20 +36,20 @@ test "a longer limit holds only from the job's next visit" {
   expect kept_until(21).overrun(slower) == Overrun { job: job(1, 20, 10), wait: 20, limit: 12 }
 
   var logbook = kept_until(15)
-  logbook.follow(slower, 21)
+  logbook.make_visits(slower, 21)
   expect logbook.overrun(slower) is none
 }
 
 test "no visit counts while a ladder's dates are held back" {
   var logbook = kept_until(31)
-  logbook.follow(ladder_on(10, 3), 61)
+  logbook.make_visits(ladder_on(10, 3), 61)
   expect logbook.entries.map(entry => entry.done_on) == [30, 0]
 }
 
 test "a job that's gone, or a visit that's still to come, is forgotten" {
   var logbook = kept_until(55)
-  logbook.skip_to(55, workload_of([job(1, 12, 10)]).jobs)
+  logbook.set_day(55, workload_of([job(1, 12, 10)]).jobs)
   expect logbook.entries == [Entry { id: 1, done_on: 50, limit: 12 }]
-  logbook.skip_to(50, workload_of([job(1, 12, 10)]).jobs)
+  logbook.set_day(50, workload_of([job(1, 12, 10)]).jobs)
   expect logbook == Logbook { day: 50 }
 }

@@ -38,16 +38,17 @@ pub fn in_service_on(today: Date, sheet: Sheet, ladder: Ladder?) -> InService? {
     take_listed_visits(edit in_service, sheet, listed, today)
   }
 
-  in_service.go_to(today, sheet.jobs, sheet.bus.usage, ladder)
+  in_service.run_until(today, sheet.jobs, sheet.bus.usage, ladder)
   in_service
 }
 
 fn update_logbook(edit sheet: Sheet, today: Date) {
   day = sheet.days_since_start(today)
-  has_stood_overnight = day > sheet.logbook.day
-  if has_stood_overnight and ladder_for(sheet) is some(ladder) { sheet.logbook.follow(ladder, day) }
-  sheet.logbook.skip_to(day, sheet.jobs)
-  if has_stood_overnight { sheet.logbook.keep_limits(sheet.jobs, sheet.bus.usage) }
+  if day > sheet.logbook.day {
+    sheet.logbook.run_until(day, sheet.jobs, sheet.bus.usage, ladder_for(sheet))
+  } else {
+    sheet.logbook.set_day(day, sheet.jobs)
+  }
 }
 
 // Whether `after` is the same sheet, apart from the days that have passed.

@@ -1,14 +1,14 @@
 // A working bus's service record, with the visits that have been listed since, and each job's due
-// day.
+// day. past.stet says how this compares with the logbook.
 import json { Json }
 import time { Date }
 import ./due { Cause, Due, Readings, days_after, due_for, sooner }
 import ./jobs { Job, Jobs }
 import ./limits { Days, Meter, Usage, max_days }
-import ./logbook { Entry, Logbook }
+import ./logbook { Logbook }
+import ./past { ShortestLimit }
 
-// The soonest due day and the shortest limit that a job has had since it was last done, as a
-// lighter day's use doesn't give back the miles that have been run.
+// The soonest due day and the shortest limit that a job has had since it was last done.
 pub data Kept { due: Due, limit: Days }
 pub Kept is Json
 
@@ -141,8 +141,31 @@ pub fn Record.note_visit(edit self, job: Job, date: Date) {
   @entries.push(entry)
 }
 
-// Takes the visits and the shorter limits that a `later` record of this bus has had since this
-// one's day.
+// Goes on to `day` with no visits. Unlike a logbook, a record never goes back.
+pub fn Record.advance_day(edit self, day: Date, jobs: Jobs) {
+  require day >= @day
+
+  @day = day
+  @forget_impossible(jobs)
+}
+
+// Forgets a job that's gone, whose id another may take, and whatever hasn't happened by the
+// record's day, which a file that was written by hand may have.
+pub fn Record.forget_impossible(edit self, jobs: Jobs) {
+  @entries.retain(entry => jobs.get(entry.id) is not none)
+  for edit entry in @entries {
+    if entry.has_visit_since(@day) { entry.visit = none }
+    if entry.taken is some(taken) and taken.date > @day { entry.taken = none }
+  }
+
+  @now.date = min(@now.date, @day)
+}
+
+pub fn Record.shortest_limits(self) -> List<ShortestLimit> {
+  @entries.filter_map(entry => ShortestLimit { id: entry.id, limit: try entry.kept?.limit })
+}
+
+// Takes the shorter limits that a `later` record has, and its visits since this one's day.
 pub fn Record.take_later(edit self, later: Record, jobs: Jobs) {
   @entries = jobs.all.map(job => {
     (entry, newer) = (@entry_for(job), later.entry_for(job))
@@ -153,14 +176,18 @@ pub fn Record.take_later(edit self, later: Record, jobs: Jobs) {
     last = entry.last() else return entry
     kept = newer.kept else return entry
     own = entry.kept else Kept.since(last.date, max_days)
-    due = if newer.last() == some(last) and later.now == @now {
+    counts_alike = newer.last() == some(last) and later.now == @now
+    due = if counts_alike {
+      // Both count from the same dates and readings, so the later due day holds here as it is.
       kept.due
     } else if kept.limit >= own.limit {
+      // Only its limit can be carried over, and that's no shorter.
       own.due
     } else if last.miles is none and last.hours is none {
+      // With no readings, the shorter limit counts from this record's date for the job.
       Kept.since(last.date, kept.limit).due
     } else {
-      // A limit in days doesn't say how much of what was left has been used.
+      // A limit in days doesn't say how much is left after a reading, so none is taken to be.
       Due { date: later.day, cause: :earlier_limit }
     }
 
@@ -169,30 +196,4 @@ pub fn Record.take_later(edit self, later: Record, jobs: Jobs) {
       kept: Kept { due: sooner(own.due, due), limit: min(own.limit, kept.limit) },
     }
   })
-}
-
-// A logbook with this record's shortest limits, and no visits.
-pub fn Record.limits_kept(self) -> Logbook {
-  Logbook {
-    entries: @entries.filter_map(entry => entry.kept.map(kept => Entry {
-      id: entry.id,
-      done_on: 0,
-      limit: kept.limit,
-    })),
-  }
-}
-
-// Goes on to `today` with no visits. It forgets a job that's gone, whose id another may take, and
-// whatever hasn't happened yet, which a file that was written by hand may have.
-pub fn Record.skip_to(edit self, today: Date, jobs: Jobs) {
-  require today >= @day
-
-  @entries.retain(entry => jobs.get(entry.id) is not none)
-  for edit entry in @entries {
-    if entry.has_visit_since(today) { entry.visit = none }
-    if entry.taken is some(taken) and taken.date > today { entry.taken = none }
-  }
-
-  @now.date = min(@now.date, today)
-  @day = today
 }

@@ -57,7 +57,7 @@ test "a job that's gone, or a day that's after the record's own, is forgotten" {
   var record = record_of([1, 5, 10])
   record.note_visit(nested().all[1], on("2027-03-05"))
   record.day = on("2027-02-27")
-  record.skip_to(record.day, workload_of([job(1, 20, 10), job(2, 40, 50)]).jobs)
+  record.forget_impossible(workload_of([job(1, 20, 10), job(2, 40, 50)]).jobs)
   expect record.entries.map(entry => entry.last()?.date) == [none, on("2027-02-24")]
   expect record.now.date == on("2027-02-27")
 }

@@ -31,13 +31,14 @@ fn with_later_logbook(take sheet: Sheet, replaced: Sheet, today: Date, spells: [
   day = sheet.days_since_start(today)
   if day > sheet.logbook.day {
     newest = up_to_date(replaced, today)
-    sheet.logbook.take_limits(newest.in_service?.record.limits_kept() else newest.logbook)
+    limits = newest.in_service?.record.shortest_limits() else newest.logbook.shortest_limits()
+    sheet.logbook.take_later(limits)
     for spell in spells.filter(it => sheet.days_since_start(it.until) > sheet.logbook.day) {
       sheet.logbook.keep_limits(sheet.jobs, spell.usage)
     }
   }
 
-  sheet.logbook.skip_to(day, sheet.jobs)
+  sheet.logbook.set_day(day, sheet.jobs)
   sheet
 }
 
@@ -55,16 +56,12 @@ fn with_later_record(
   day = if kept_to is some(other) { day_awaited(other, today) else today } else { today }
   if day < since { return up_to_date(sheet, today) }
 
-  for spell in spells.filter(it => it.until > since) {
-    in_service.record.keep_limits(sheet.jobs, spell.usage)
-  }
-
-  if day > since and kept_to is some(other) and known_service(other, day) is some(later) {
-    in_service.take_later(later, sheet.jobs)
-  }
-
-  in_service.record.skip_to(day, sheet.jobs)
+  usages = spells.filter(spell => spell.until > since).map(spell => spell.usage)
+  later = if day > since and kept_to is some(other) { known_past(other, day) } else { none }
+  in_service.resume_on(day, sheet.jobs, usages, later)
   sheet.in_service = in_service
+
+  // While the clock is behind, the bus goes on keeping to the visits that the other sheet listed.
   sheet.as_listed = if day > today and kept_to is some(other) {
     up_to_date(other, today).as_listed
   } else {
@@ -75,7 +72,7 @@ fn with_later_record(
 }
 
 // A sheet's record and dates on `day`. One that has a start makes its record from its logbook.
-fn known_service(sheet: Sheet, day: Date) -> InService? {
+fn known_past(sheet: Sheet, day: Date) -> InService? {
   newest = up_to_date(sheet, day)
   InService { record: try known_record(newest, day), way: newest.in_service?.way }
 }

@@ -3,7 +3,9 @@
 // before it in `as_listed`. A bus that has no record gets none of this.
 import time { Date }
 import ./in_service { InService }
+import ./jobs { Job }
 import ./plan { ladder_for }
+import ./record { Record }
 import ./sheet { Listed, Sheet }
 
 // The day on which a working bus was last changed, if the clock is behind that.
@@ -33,23 +35,26 @@ pub fn has_change_to_start(sheet: Sheet, today: Date) -> Bool {
 // Nobody knows when the sheet was changed while the clock was behind. So the bus has had the visits
 // that were `listed` before, and each job keeps the shorter of its old limit and its new one.
 pub fn take_listed_visits(edit in_service: InService, sheet: Sheet, listed: Listed, today: Date) {
-  // A file may have been written by hand.
-  in_service.record.skip_to(in_service.record.day, sheet.jobs)
-
-  // Undo may have brought back a job that wasn't listed.
-  in_service.record.keep_limits(sheet.jobs, listed.bus.usage)
+  in_service.record.forget_impossible(sheet.jobs)
 
   var later = listed.in_service
-  later.go_to(today, listed.jobs, listed.bus.usage, ladder_for(listed.sheet()))
+  later.run_until(today, listed.jobs, listed.bus.usage, ladder_for(listed.sheet()))
   for job in sheet.jobs.all {
-    // A new job may have a removed one's id. One that was only renamed still has its record.
-    last = in_service.record.entry_for(job).last()
-    is_same_job = listed.jobs.get(job.id)?.name == some(job.name)
-      or (last is not none and last == listed.in_service.record.entry_for(job).last())
-    if not is_same_job { later.record.entries.retain(entry => entry.id != job.id) }
+    if not was_listed(job, in_service.record, listed) {
+      later.record.entries.retain(entry => entry.id != job.id)
+    }
   }
 
-  in_service.take_later(later, sheet.jobs)
-  in_service.record.skip_to(today, sheet.jobs)
+  // The old use is given too, since Undo may have brought back a job that `later` hasn't got.
+  in_service.resume_on(today, sheet.jobs, usages: [listed.bus.usage], later: later)
+
+  // The new use may have begun on any day, so it counts even for a job that has had a visit.
   in_service.record.keep_limits(sheet.jobs, sheet.bus.usage)
+}
+
+// A new job may have a removed one's id. One that was only renamed still has its record.
+fn was_listed(job: Job, record: Record, listed: Listed) -> Bool {
+  last = record.entry_for(job).last()
+  listed.jobs.get(job.id)?.name == some(job.name)
+    or (last is not none and last == listed.in_service.record.entry_for(job).last())
 }

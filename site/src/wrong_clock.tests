@@ -1,4 +1,3 @@
-import ./jobs { Job }
 import ./limits { Limits }
 import ./passing_days { up_to_date }
 import ./samples { on }
