@@ -3,8 +3,8 @@ import csv
 import random
 import test_tabs { BrowserTab, open_tab, wait }
 import time { Date }
-import extra/undo
 import ./diary { as_spreadsheet, dates_for }
+import ./history { History }
 import ./jobs { Job }
 import ./limits { Amount, Limits }
 import ./page_steps { enter, open_with }
@@ -14,7 +14,6 @@ import ./samples { on }
 import ./sheet { Sheet }
 import ./small_bus { sheet_of }
 import ./starting { start_from_date }
-import ./undoing { brought_back }
 
 const three_jobs: List<Job> = [
   Job { id: 1, name: "Oil", limits: Limits { miles: 1500 }, price: 50 },
@@ -78,7 +77,7 @@ test "whatever is changed, and whenever, no listed visit finds a job past its li
   steps: [Step; 6],
 ) {
   var bus = Driven { date: first_day.plus_days(-started_ago) else panic("that's a date") }
-  var sheet = sheet_of(three_jobs), history = undo.History<Sheet>.new()
+  var sheet = sheet_of(three_jobs), history = History()
   start_from_date(edit sheet, bus.date, first_day)
   bus.drive(started_ago, [])
 
@@ -87,23 +86,21 @@ test "whatever is changed, and whenever, no listed visit finds a job past its li
     bus.drive(step.days_before, visits)
 
     // Time alone never takes the dates away.
-    sheet = up_to_date(sheet, bus.date)
-    expect rows_for(sheet, bus.date).is_empty() == visits.is_empty()
+    expect rows_for(up_to_date(sheet, bus.date), bus.date).is_empty() == visits.is_empty()
 
-    var next = copy sheet
-    history.change(edit next, it => match step.change {
-      :base(days) => it.base = days
-      :route(route) => it.bus.usage.miles_a_day = Amount.units(route.miles * 100)
-      :weekday => it.prefers_weeks = not it.prefers_weeks
-      :rename => it.bus.name += "a"
-      :undo => {}
-    })
-
-    if step.change == :undo and history.undo(edit next) {
-      next = brought_back(next, sheet, bus.date, shares_past: true, spells: [])
+    next = if step.change == :undo {
+      history.undo(sheet, bus.date)
+    } else {
+      history.change(sheet, bus.date, it => match step.change {
+        :base(days) => it.base = days
+        :route(route) => it.bus.usage.miles_a_day = Amount.units(route.miles * 100)
+        :weekday => it.prefers_weeks = not it.prefers_weeks
+        :rename => it.bus.name += "a"
+        :undo => {}
+      })
     }
 
-    sheet = next
+    sheet = next else sheet
     bus.miles_a_day = sheet.bus.usage.miles_a_day.units / 100
     var ahead = copy bus
     ahead.drive(150, rows_for(sheet, bus.date))

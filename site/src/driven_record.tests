@@ -2,9 +2,9 @@
 // holds the dates against README.md's rules for joining the ladder, which slow_joining.tests has.
 import json
 import time { Date }
-import extra/undo
 import ./diary { Booking, joined_visits }
 import ./due { Readings, days_after }
+import ./history { History }
 import ./jobs { Job }
 import ./ladder { Ladder }
 import ./limits { Amount, Limits }
@@ -15,7 +15,6 @@ import ./sheet { Sheet }
 import ./slow_joining { SlowVisit, slow_cheapest, slow_visits }
 import ./small_bus { sheet_of }
 import ./starting { join_on, start_from_record }
-import ./undoing { Spell, brought_back }
 
 const first_day = on("2027-03-01")
 
@@ -136,6 +135,15 @@ type Change =
 
 data Step { days_before: Stretch, change: Change }
 
+// Returns the sheet that the page would save, if any. It fails if the page would refuse the change.
+fn carry_out(change: Change, edit history: History, sheet: Sheet, today: Date) -> Sheet? {
+  match change {
+    :undo => history.undo(sheet, today)
+    :redo => history.redo(sheet, today)
+    else => history.change(sheet, today, it => make(change, edit it, today))
+  }
+}
+
 fn make(change: Change, edit sheet: Sheet, today: Date) {
   match change {
     :base(pick) => sheet.base = 4 + pick
@@ -157,8 +165,7 @@ test "whatever is changed, and whenever, a working bus keeps inside its limits a
 ) {
   set_time_limit(120s)
   started = start(pasts)
-  var sheet = started.0, bus = started.1, history = undo.History<Sheet>.new(), chosen: Date? = none
-  var spells = List<Spell>()
+  var sheet = started.0, bus = started.1, history = History(), chosen: Date? = none
 
   for step in steps {
     listed = shown(sheet, bus.date)
@@ -171,28 +178,13 @@ test "whatever is changed, and whenever, a working bus keeps inside its limits a
     to_come = listed.bookings.filter(booking => booking.date >= bus.date)
     expect before.bookings[..to_come.size] == to_come
 
-    var next = up_to_date(sheet, bus.date)
-    if next != sheet {
-      spells.push(Spell { usage: sheet.bus.usage, until: bus.date })
-    }
-
+    next = carry_out(step.change, edit history, sheet, bus.date) catch _ { continue }
+    sheet = next else sheet
     if step.change is :undo | :redo {
-      has_moved = if step.change == :undo {
-        history.undo(edit next)
-      } else {
-        history.redo(edit next)
-      }
-
-      if has_moved {
-        sheet = brought_back(next, sheet, bus.date, shares_past: true, spells: spells)
-      }
-
       chosen = if sheet.in_service?.way is some(way) and way.is_chosen { way.first } else { none }
       continue
     }
 
-    history.change(edit next, it => make(step.change, edit it, bus.date)) catch _ { continue }
-    sheet = up_to_date(next, bus.date)
     after = shown(sheet, bus.date)
     if step.change is :first_day(pick) { chosen = days_after(bus.date, pick) }
     if step.change is not :first_day(_) and not after.must_join(before) {
@@ -209,25 +201,11 @@ test "whatever is changed, and whenever, a working bus keeps inside its limits a
   bus.drive(150, shown(sheet, bus.date))
 }
 
-data Garage {
-  sheet: Sheet,
-  history: undo.History<Sheet> = undo.History<Sheet>.new(),
-  spells: List<Spell> = [],
-}
+data Garage { sheet: Sheet, history: History = History() }
 
-// Does what the page does, on the day that the computer says it is, and then goes through a file.
+// Makes the change on the day that the computer says it is, and then goes through a file.
 fn Garage.change_on(edit self, date: Date, change: Change) {
-  var next = up_to_date(@sheet, date)
-  if next != @sheet { @spells.push(Spell { usage: next.bus.usage, until: date }) }
-  if change is :undo | :redo {
-    has_moved = if change == :undo { @history.undo(edit next) } else { @history.redo(edit next) }
-    if not has_moved { return }
-    next = brought_back(next, @sheet, date, shares_past: true, spells: @spells)
-  } else {
-    @history.change(edit next, it => make(change, edit it, date)) catch _ { return }
-    next = up_to_date(next, date)
-  }
-
+  next = (carry_out(change, edit @history, @sheet, date) catch _ { none }) else return
   @sheet = json.decode_strict<Sheet>(json.encode(next)) catch _ { panic("it's the page's own") }
 }
 

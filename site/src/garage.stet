@@ -1,14 +1,15 @@
-// The page's state, which is one sheet that's saved in the browser.
+// The page's state, which is one sheet that's saved in the browser. Another tab may have saved a
+// change that this one hasn't heard of yet, so whatever acts on the sheet reads it again first.
 import browser
 import json
 import storage
 import time { Date }
-import extra/undo
 import widgets/toasts
 import ./calendar
 import ./draft { Draft }
 import ./entry { BusField }
 import ./examples { Example, is_ready_made }
+import ./history { History }
 import ./ladder { Interval }
 import ./logbook { Logbook }
 import ./passing_days { is_unchanged, known_record, up_to_date }
@@ -16,19 +17,10 @@ import ./plan { plan_for }
 import ./record_draft { RecordDraft, outdated }
 import ./sheet { Sheet }
 import ./starting { join_on, start_from_date, start_from_logbook, start_from_record }
-import ./undoing { Spell, brought_back }
 import ./words
-import ./wrong_clock { has_change_to_start, is_clock_behind }
+import ./wrong_clock { has_change_to_start }
 
-// `bus_number` goes up at each New bus or Open, so that Undo can't give one bus another's visits.
-// So it does at a fresh start from an earlier day, since the two have different pasts.
-data Step { sheet: Sheet, bus_number: Int }
-
-var history = undo.History<Step>.new(max_steps: 100)
-var bus_number = 0
-
-// Each bus's, by its number, for as long as Undo could need them.
-var spells = Map<Int, List<Spell>>()
+var history = History()
 
 // The sheet that the record's form was opened on, until another tab changes it.
 var form_sheet: Sheet? = none
@@ -44,7 +36,7 @@ pub live can_redo = @history.can_redo()
 // An Undo from before another tab's change would erase that tab's work.
 fn hear_other_tab() {
   offer_undo.stop()
-  @history.clear()
+  @history.forget_steps()
   if is_form_outdated() { @form_sheet = none }
 }
 
@@ -58,7 +50,8 @@ fn is_form_outdated() -> Bool {
 task start_change {
   run while has_change_to_start(@sheet, calendar.today)
 
-  @store.set(newest_step().sheet)
+  @store.read_again()
+  @store.set(@history.pass_days(@sheet, calendar.today))
 }
 
 // The offer is withdrawn at the next change, since it would then undo that one.
@@ -68,20 +61,9 @@ action offer_undo(news: Text) {
   if await toasts.show_with_button(news, "Undo that") { undo() }
 }
 
-// Another tab may have saved a change that this one hasn't heard of yet.
 fn newest_sheet() -> Sheet {
   @store.read_again()
   up_to_date(@sheet, calendar.today)
-}
-
-fn newest_step() -> Step {
-  newest = newest_sheet()
-  if newest != @sheet {
-    spell = Spell { usage: newest.bus.usage, until: calendar.today }
-    @spells.get_or_insert(@bus_number, []).push(spell)
-  }
-
-  Step { sheet: newest, bus_number: @bus_number }
 }
 
 fn save(next: Sheet) {
@@ -91,39 +73,18 @@ fn save(next: Sheet) {
 
 // Saves a change as one step that can be undone. If it fails, nothing changes.
 fn change<E>(make_change: fn(edit Sheet) fails E) fails E {
-  before = newest_step()
-  var next = copy before
-  @history.change(edit next, it => make_change(edit it.sheet))
-
-  // Another tab would take a sheet that has only been brought up to date for a change.
-  if next == before { return }
-  save(up_to_date(next.sheet, calendar.today))
-  was_behind = is_clock_behind(before.sheet, calendar.today)
-  if was_behind and not is_clock_behind(next.sheet, calendar.today) { @bus_number += 1 }
-}
-
-fn bring_back(step: Step) {
-  save(
-    brought_back(
-      step.sheet,
-      @sheet,
-      calendar.today,
-      shares_past: step.bus_number == @bus_number,
-      spells: @spells.get(step.bus_number) else [],
-    )
-  )
-
-  @bus_number = step.bus_number
+  @store.read_again()
+  if @history.change(@sheet, calendar.today, make_change) is some(next) { save(next) }
 }
 
 pub fn undo() {
-  var next = newest_step()
-  if @history.undo(edit next) { bring_back(next) }
+  @store.read_again()
+  if @history.undo(@sheet, calendar.today) is some(next) { save(next) }
 }
 
 pub fn redo() {
-  var next = newest_step()
-  if @history.redo(edit next) { bring_back(next) }
+  @store.read_again()
+  if @history.redo(@sheet, calendar.today) is some(next) { save(next) }
 }
 
 pub fn rename_bus(name: Str) { change(it => it.bus.name = name.trim()) }
@@ -186,9 +147,9 @@ pub fn would_lose_work(next: Sheet) -> Bool {
 }
 
 pub fn replace_sheet(next: Sheet, news: Str) {
-  // With no change there's no step, and Undo would take back an earlier one.
-  if up_to_date(next, calendar.today) == newest_sheet() { return }
-  change(it => it = next)
-  @bus_number += 1
+  @store.read_again()
+
+  // With no change there's no step, and the offer would take back an earlier one.
+  save(@history.replace(@sheet, calendar.today, next) else return)
   offer_undo(news)
 }
