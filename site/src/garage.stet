@@ -12,18 +12,16 @@ import ./examples { Example, is_ready_made }
 import ./history { History }
 import ./ladder { Interval }
 import ./logbook { Logbook }
-import ./passing_days { is_unchanged, known_record, up_to_date }
+import ./passing_days { up_to_date }
 import ./plan { plan_for }
-import ./record_draft { RecordDraft, outdated }
+import ./record_draft { RecordDraft }
+import ./record_form
 import ./sheet { Sheet }
 import ./starting { join_on, start_from_date, start_from_logbook, start_from_record }
 import ./words
 import ./wrong_clock { has_change_to_start }
 
 var history = History()
-
-// The sheet that the record's form was opened on, until another tab changes it.
-var form_sheet: Sheet? = none
 
 live store = storage.slot("garage-sheet", Example.city.sheet(), on.outside_change: hear_other_tab())
 
@@ -37,12 +35,7 @@ pub live can_redo = @history.can_redo()
 fn hear_other_tab() {
   offer_undo.stop()
   @history.forget_steps()
-  if is_form_outdated() { @form_sheet = none }
-}
-
-fn is_form_outdated() -> Bool {
-  opened = @form_sheet else return true
-  not is_unchanged(opened, @sheet)
+  record_form.hear_other_tab()
 }
 
 // A change that was made while the clock was behind takes effect when its dates are first shown.
@@ -50,7 +43,7 @@ fn is_form_outdated() -> Bool {
 task start_change {
   run while has_change_to_start(@sheet, calendar.today)
 
-  @store.read_again()
+  read_again()
   @store.set(@history.pass_days(@sheet, calendar.today))
 }
 
@@ -61,8 +54,10 @@ action offer_undo(news: Text) {
   if await toasts.show_with_button(news, "Undo that") { undo() }
 }
 
-fn newest_sheet() -> Sheet {
-  @store.read_again()
+pub fn read_again() { @store.read_again() }
+
+pub fn read_up_to_date() -> Sheet {
+  read_again()
   up_to_date(@sheet, calendar.today)
 }
 
@@ -73,17 +68,17 @@ fn save(next: Sheet) {
 
 // Saves a change as one step that can be undone. If it fails, nothing changes.
 fn change<E>(make_change: fn(edit Sheet) fails E) fails E {
-  @store.read_again()
+  read_again()
   if @history.change(@sheet, calendar.today, make_change) is some(next) { save(next) }
 }
 
 pub fn undo() {
-  @store.read_again()
+  read_again()
   if @history.undo(@sheet, calendar.today) is some(next) { save(next) }
 }
 
 pub fn redo() {
-  @store.read_again()
+  read_again()
   if @history.redo(@sheet, calendar.today) is some(next) { save(next) }
 }
 
@@ -111,15 +106,7 @@ pub fn start_on(date: Date?) {
   change(it => if it.start != date { start_from_date(edit it, date, calendar.today) })
 }
 
-pub fn record_draft() -> RecordDraft {
-  newest = newest_sheet()
-  @form_sheet = @sheet
-  RecordDraft.of(known_record(newest, calendar.today), newest.jobs, calendar.today)
-}
-
 pub fn save_record(draft: RecordDraft) {
-  @store.read_again()
-  if is_form_outdated() { fail outdated }
   change(it => start_from_record(edit it, draft.to_record(it.jobs, it.bus.usage, calendar.today)))
 }
 
@@ -136,18 +123,18 @@ pub fn vouch_for_plan() { change(it => it.logbook = Logbook {}) }
 
 // It has any change from another tab, even one that this tab hasn't heard of yet.
 pub fn save_file() {
-  @store.read_again()
+  read_again()
   Files.download(File([json.encode(@sheet)], "{words.file_stem(@sheet.bus.name)}.json"))
 }
 
 // Whether anything that the mechanic has entered would go if `next` took this sheet's place.
 pub fn would_lose_work(next: Sheet) -> Bool {
-  newest = newest_sheet()
+  newest = read_up_to_date()
   not is_ready_made(newest) and newest != up_to_date(next, calendar.today)
 }
 
 pub fn replace_sheet(next: Sheet, news: Str) {
-  @store.read_again()
+  read_again()
 
   // With no change there's no step, and the offer would take back an earlier one.
   save(@history.replace(@sheet, calendar.today, next) else return)

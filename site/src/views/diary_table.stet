@@ -15,11 +15,11 @@ import ../logbook { Overrun }
 import ../passing_days { in_service_on }
 import ../plan { Plan }
 import ../printing
+import ../record_form
 import ../words
 import ../wrong_clock { day_awaited }
 import ./due_table { DueTable }
 import ./first_visit { FirstVisit }
-import ./record_dialog { open_record }
 
 data VisitRow { date: Date, rung: Size, jobs: Text, catch_ups: Text, bill: Money }
 VisitRow is fields.Fields
@@ -44,7 +44,7 @@ pub view Diary(plan: Plan) {
     </hgroup>
     <div class="starts">
       <StartForm first={garage.sheet.start else calendar.today}/>
-      <button on.click={open_record()}>"Already in service"</button>
+      <button on.click={record_form.open()}>"Already in service"</button>
     </div>
     if day_awaited(garage.sheet, calendar.today) is some(day) {
       <p class="alert warning">

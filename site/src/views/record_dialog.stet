@@ -1,16 +1,14 @@
 // The form for a working bus's service record.
 import widgets/dialog
 import ../calendar
-import ../garage
 import ../record_draft { Mistake, Part, RecordDraft, Row, outdated }
-
-var opened: RecordDraft? = none
-
-pub fn open_record() { @opened = garage.record_draft() }
+import ../record_form
 
 // It's drawn apart from its button, which goes if another tab leaves the bus with no ladder.
 pub view RecordForm() {
-  if @opened is some(draft) { <RecordDialog start={draft} on.close={@opened = none}/> }
+  if record_form.opened is some(draft) {
+    <RecordDialog start={draft} on.close={record_form.close()}/>
+  }
 }
 
 view RecordDialog(start: RecordDraft, on.close) {
@@ -27,7 +25,7 @@ view RecordDialog(start: RecordDraft, on.close) {
   }
 
   fn save() {
-    garage.save_record(@draft) catch found {
+    record_form.save(@draft) catch found {
       @mistake = found
       return Window.focus(found.field_id)
     }
