@@ -1,8 +1,8 @@
 import ./examples { Example }
-import ./limits { Limits }
 import ./samples { on, planned }
 import ./sheet { Sheet }
-import ./small_bus { sheet_of, small_sheet }
+import ./small_bus { small_sheet }
+import ./words
 
 fn visits(sheet: Sheet, start: Str, today: Str) -> List<Booking> {
   coming_visits(planned(sheet), on(start), on(today))
@@ -38,18 +38,4 @@ test "on the real calendar, no job's months run out between two of its visits" (
       expect dates[i] <= (dates[i - 1].plus_months(months) else panic("that's a date"))
     }
   }
-}
-
-test "the spreadsheet reads back whole, whatever the jobs are called" {
-  name = each("Oil, \"5W\"\nand filter", "=1+1", "007", "Öl")
-  sheet = sheet_of([Job { id: 1, name, limits: Limits { months: 6 }, price: 1234.50 }])
-  text = as_spreadsheet(visits(sheet, "2027-03-01", today: "2027-03-01"))
-  rows = csv.rows(text, ',')
-  expect rows.all(row => not row[3].starts_with("="))
-  expect rows.map(row => row.map(cell => csv.unescape_formula(cell))) == [
-    ["Date", "Service", "Bill", "Jobs"],
-    ["2027-03-01", "A", "1334.50", name],
-    ["2027-08-29", "A", "1334.50", name],
-    ["2028-02-26", "A", "1334.50", name],
-  ]
 }

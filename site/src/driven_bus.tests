@@ -3,7 +3,7 @@ import csv
 import random
 import test_tabs { BrowserTab, open_tab, wait }
 import time { Date }
-import ./diary { as_spreadsheet, dates_for }
+import ./diary_from_start { dates_for }
 import ./history { History }
 import ./jobs { Job }
 import ./limits { Amount, Limits }
@@ -13,6 +13,7 @@ import ./plan { plan_for }
 import ./samples { on }
 import ./sheet { Sheet }
 import ./small_bus { sheet_of }
+import ./spreadsheet { as_spreadsheet }
 import ./starting { start_from_date }
 
 const three_jobs: List<Job> = [

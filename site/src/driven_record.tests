@@ -2,7 +2,8 @@
 // holds the dates against README.md's rules for joining the ladder, which slow_joining.tests has.
 import json
 import time { Date }
-import ./diary { Booking, joined_visits }
+import ./diary { Booking }
+import ./diary_from_record { joined_visits }
 import ./due { Readings, days_after }
 import ./history { History }
 import ./jobs { Job }

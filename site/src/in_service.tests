@@ -1,4 +1,4 @@
-import ./diary { joined_visits }
+import ./diary_from_record { joined_visits }
 import ./due { Readings }
 import ./examples { Example }
 import ./jobs { Job }

@@ -1,4 +1,4 @@
-import ./diary { joined_visits }
+import ./diary_from_record { joined_visits }
 import ./due { days_after }
 import ./passing_days { known_record, up_to_date }
 import ./samples { job, on, planned }

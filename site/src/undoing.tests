@@ -1,4 +1,4 @@
-import ./diary { dates_for }
+import ./diary_from_start { dates_for }
 import ./samples { on, planned }
 import ./small_bus { small_sheet }
 import ./starting { start_from_date }

@@ -1,6 +1,6 @@
 // A bus with a service record, to change and read back without a page.
 import time { Date }
-import ./diary { joined_visits }
+import ./diary_from_record { joined_visits }
 import ./due { Readings }
 import ./jobs { Job }
 import ./passing_days { up_to_date }

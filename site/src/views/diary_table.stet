@@ -7,7 +7,9 @@ import time { Date }
 import extra/data_table
 import ../calendar
 import ../costs { Service }
-import ../diary { Booking, as_spreadsheet, dates_for, joined_visits }
+import ../diary { Booking }
+import ../diary_from_record { joined_visits }
+import ../diary_from_start { dates_for }
 import ../garage
 import ../in_service { InService }
 import ../jobs { Money }
@@ -16,6 +18,7 @@ import ../passing_days { in_service_on }
 import ../plan { Plan }
 import ../printing
 import ../record_form
+import ../spreadsheet { as_spreadsheet }
 import ../words
 import ../wrong_clock { day_awaited }
 import ./due_table { DueTable }
