@@ -6,8 +6,8 @@ import storage
 import time { Date }
 import widgets/toasts
 import ./calendar
-import ./draft { Draft }
-import ./entry { BusField }
+import ./job_draft { JobDraft }
+import ./typed_numbers { BusField }
 import ./examples { Example, is_ready_made }
 import ./history { History }
 import ./ladder { Interval }
@@ -88,9 +88,9 @@ pub fn enter(field: BusField, typed: Str) {
   change(it => if field.entered(it.bus, typed) is some(bus) { it.bus = bus })
 }
 
-pub fn save_job(draft: Draft) { change(it => draft.save_to(edit it.jobs)) }
+pub fn save_job(draft: JobDraft) { change(it => draft.save_to(edit it.jobs)) }
 
-pub fn remove_job(draft: Draft) {
+pub fn remove_job(draft: JobDraft) {
   change(it => draft.remove_from(edit it.jobs))
   offer_undo("Removed {draft.name}.")
 }

@@ -4,7 +4,7 @@ import ./examples { Example }
 import ./jobs { Job }
 import ./limits { Limits }
 import ./passing_days { up_to_date }
-import ./record { JobRecord }
+import ./record { RecordEntry }
 import ./samples { on, planned }
 import ./sheet { Listed, Sheet }
 import ./small_bus { small_sheet }
@@ -111,7 +111,7 @@ test "whatever a file says of its record and its dates, no job is left past its 
 }
 
 test "a file's record from after its own day is no record" {
-  entry = JobRecord { id: 1, taken: Readings { date: on("9999-03-04") } }
+  entry = RecordEntry { id: 1, taken: Readings { date: on("9999-03-04") } }
   record = Record {
     now: Readings { date: on("2027-01-01") },
     day: on("2027-01-01"),

@@ -9,11 +9,11 @@ import ./past { ShortestLimit }
 
 // The job with this id was last done so many days after the start. `limit` is the shortest that it
 // has had since.
-pub data Entry { id: Size, done_on: Size, limit: Days }
-pub Entry is Json
+pub data LogbookEntry { id: Size, done_on: Size, limit: Days }
+pub LogbookEntry is Json
 
 // It covers the visits before `day`. A job with no entry hasn't been done since the start.
-pub data Logbook { day: Size = 0, entries: List<Entry> = [] }
+pub data Logbook { day: Size = 0, entries: List<LogbookEntry> = [] }
 pub Logbook is Json
 
 // Whether the job can be left until `day`, given when it was last done and the `limit` it has now.
@@ -40,15 +40,15 @@ pub spec fn has_limits(logbook: Logbook, jobs: Jobs, usage: Usage) -> Bool {
   }
 }
 
-fn Logbook.entry_for(self, id: Size, limit: Days) -> Entry {
+fn Logbook.entry_for(self, id: Size, limit: Days) -> LogbookEntry {
   claim result.id == id
   claim every day: Int {
     is_in_time(self, id, limit, day) == (day - result.done_on <= result.limit)
   }
 
   match @entries.first_where(entry => entry.id == id) {
-    some(entry) => Entry { ..entry, limit: min(entry.limit, limit) }
-    none => Entry { id, done_on: 0, limit }
+    some(entry) => LogbookEntry { ..entry, limit: min(entry.limit, limit) }
+    none => LogbookEntry { id, done_on: 0, limit }
   }
 }
 
@@ -92,7 +92,7 @@ fn Logbook.make_visits(edit self, ladder: Ladder, day: Size) {
   @entries = ladder.placed.map(item => {
     last_visit = (day - 1) / item.interval * item.interval
     if had_dates and last_visit >= @day {
-      Entry { id: item.job.id, done_on: last_visit, limit: item.limit }
+      LogbookEntry { id: item.job.id, done_on: last_visit, limit: item.limit }
     } else {
       @entry_for(item.job.id, item.limit)
     }
@@ -117,7 +117,7 @@ pub fn Logbook.take_later(edit self, later: [ShortestLimit]) {
   for other in later {
     match @entries.find_where(entry => entry.id == other.id) {
       some(i) => @entries[i].limit = min(@entries[i].limit, other.limit)
-      none => @entries.push(Entry { id: other.id, done_on: 0, limit: other.limit })
+      none => @entries.push(LogbookEntry { id: other.id, done_on: 0, limit: other.limit })
     }
   }
 }

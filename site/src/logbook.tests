@@ -49,7 +49,7 @@ test "no visit counts while a ladder's dates are held back" {
 test "a job that's gone, or a visit that's still to come, is forgotten" {
   var logbook = kept_until(55)
   logbook.set_day(55, workload_of([job(1, 12, 10)]).jobs)
-  expect logbook.entries == [Entry { id: 1, done_on: 50, limit: 12 }]
+  expect logbook.entries == [LogbookEntry { id: 1, done_on: 50, limit: 12 }]
   logbook.set_day(50, workload_of([job(1, 12, 10)]).jobs)
   expect logbook == Logbook { day: 50 }
 }

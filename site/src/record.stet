@@ -18,7 +18,7 @@ fn Kept.since(done_on: Date, limit: Days) -> Kept {
 
 // `entered` is what the form said of the job, and `taken` is that or a larger job's later record.
 // `visit` is the last listed visit that has had the job since.
-pub data JobRecord {
+pub data RecordEntry {
   id: Size,
   entered: Readings? = none,
   taken: Readings? = none,
@@ -26,27 +26,27 @@ pub data JobRecord {
   kept: Kept? = none,
 }
 
-pub JobRecord is Json
+pub RecordEntry is Json
 
-pub fn JobRecord.last(self) -> Readings? {
+pub fn RecordEntry.last(self) -> Readings? {
   if @visit is some(date) { Readings { date } } else { @taken }
 }
 
 // It's never what was taken from a larger job, so that correcting that one corrects both.
-pub fn JobRecord.for_form(self) -> Readings? {
+pub fn RecordEntry.for_form(self) -> Readings? {
   if @visit is some(date) { Readings { date } } else { @entered }
 }
 
-pub fn JobRecord.has_visit_since(self, day: Date) -> Bool { @visit is some(date) and date >= day }
+pub fn RecordEntry.has_visit_since(self, day: Date) -> Bool { @visit is some(date) and date >= day }
 
-fn JobRecord.leads_to(self, now: Readings) -> Bool {
+fn RecordEntry.leads_to(self, now: Readings) -> Bool {
   taken = @taken else return true
   Meter.all.all(meter => taken.leads_to(now, meter))
 }
 
 // `now` has the form's "today" and its readings. The record has the visits before `day`. Both
 // need a day before them, for a job that's overdue.
-pub data Record { now: Readings, day: Date, entries: List<JobRecord> }
+pub data Record { now: Readings, day: Date, entries: List<RecordEntry> }
   where now.date.year > 0 and day.year > 0 and entries.all(entry => entry.leads_to(now))
 
 pub Record is Json
@@ -55,7 +55,7 @@ pub Record is Json
 pub fn Record.new(now: Readings, entered: [Readings?], jobs: Jobs, usage: Usage) -> Record {
   require entered.size == jobs.all.size
 
-  entries = List.filled_by(entered.size, i => JobRecord {
+  entries = List.filled_by(entered.size, i => RecordEntry {
     id: jobs.all[i].id,
     entered: entered[i],
     taken: latest(i, entered, jobs),
@@ -71,9 +71,9 @@ pub fn Record.new(now: Readings, entered: [Readings?], jobs: Jobs, usage: Usage)
 pub fn Record.of_logbook(logbook: Logbook, start: Date, today: Date, jobs: Jobs) -> Record {
   entries = jobs.all.map(job => {
     logged = logbook.entries.first_where(entry => entry.id == job.id)
-      else return JobRecord { id: job.id, visit: start }
+      else return RecordEntry { id: job.id, visit: start }
     visit = days_after(start, logged.done_on)
-    JobRecord { id: job.id, visit, kept: Kept.since(visit, logged.limit) }
+    RecordEntry { id: job.id, visit, kept: Kept.since(visit, logged.limit) }
   })
 
   Record { now: Readings { date: today }, day: today, entries }
@@ -87,8 +87,8 @@ fn latest(i: Size, entered: [Readings?], jobs: Jobs) -> Readings? {
 }
 
 // A new job's has nothing in it.
-pub fn Record.entry_for(self, job: Job) -> JobRecord {
-  @entries.first_where(entry => entry.id == job.id) else JobRecord { id: job.id }
+pub fn Record.entry_for(self, job: Job) -> RecordEntry {
+  @entries.first_where(entry => entry.id == job.id) else RecordEntry { id: job.id }
 }
 
 // It's none if the job has no record.
@@ -131,12 +131,12 @@ pub fn Record.keep_limits(edit self, jobs: Jobs, usage: Usage) {
   @entries = jobs.all.map(job => {
     (entry, limit) = (@entry_for(job), job.limits.days_allowed(usage))
     due = @due(job, usage) else return entry
-    JobRecord { ..entry, kept: Kept { due, limit: min(limit, entry.kept?.limit else limit) } }
+    RecordEntry { ..entry, kept: Kept { due, limit: min(limit, entry.kept?.limit else limit) } }
   })
 }
 
 pub fn Record.note_visit(edit self, job: Job, date: Date) {
-  entry = JobRecord { ..@entry_for(job), visit: date, kept: none }
+  entry = RecordEntry { ..@entry_for(job), visit: date, kept: none }
   @entries.retain(other => other.id != job.id)
   @entries.push(entry)
 }
@@ -170,7 +170,7 @@ pub fn Record.take_later(edit self, later: Record, jobs: Jobs) {
   @entries = jobs.all.map(job => {
     (entry, newer) = (@entry_for(job), later.entry_for(job))
     if newer.has_visit_since(@day) {
-      return JobRecord { ..entry, visit: newer.visit, kept: newer.kept }
+      return RecordEntry { ..entry, visit: newer.visit, kept: newer.kept }
     }
 
     last = entry.last() else return entry
@@ -191,7 +191,7 @@ pub fn Record.take_later(edit self, later: Record, jobs: Jobs) {
       Due { date: later.day, cause: :earlier_limit }
     }
 
-    JobRecord {
+    RecordEntry {
       ..entry,
       kept: Kept { due: sooner(own.due, due), limit: min(own.limit, kept.limit) },
     }

@@ -1,7 +1,7 @@
 // The service record as it stands in its form, and what's wrong with it.
 import time { Date }
 import ./due { Reading, Readings }
-import ./entry { read_whole }
+import ./typed_numbers { read_whole }
 import ./jobs { Job, Jobs }
 import ./limits { Usage }
 import ./record { Record }

@@ -1,5 +1,5 @@
 // Weighs visits against life thrown away, and lets the mechanic overrule the cheapest base.
-import ../entry { read_whole }
+import ../typed_numbers { read_whole }
 import ../garage
 import ../ladder { Interval }
 import ../plan { Plan }

@@ -1,4 +1,4 @@
-import ../entry { BusField }
+import ../typed_numbers { BusField }
 import ../garage
 import ../pointer
 import ./setting { Setting }

@@ -1,5 +1,5 @@
 import test_tabs { css, open_tab }
-import ../entry { BusField }
+import ../typed_numbers { BusField }
 import ../jobs { Job }
 import ../limits { Limits }
 import ../page_steps { enter, figures, open_with, store_sheet }

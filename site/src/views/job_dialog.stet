@@ -1,11 +1,11 @@
 // The form for adding or changing a job.
 import widgets/dialog
-import ../draft { Draft, Field, Mistake }
+import ../job_draft { JobDraft, Field, Mistake }
 import ../garage
 import ../limits { Meter }
 import ../words
 
-pub view JobDialog(start: Draft, on.close) {
+pub view JobDialog(start: JobDraft, on.close) {
   var draft = start
   var mistake: Mistake? = none
 
@@ -104,7 +104,7 @@ pub view JobDialog(start: Draft, on.close) {
 }
 
 // What a limit comes to for this bus, as it's typed.
-view InDays(draft: Draft, meter: Meter) {
+view InDays(draft: JobDraft, meter: Meter) {
   live usage = garage.sheet.bus.usage
 
   <small class="in-days">

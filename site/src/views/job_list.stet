@@ -1,17 +1,20 @@
 import icons { Icon }
-import ../draft { Draft }
+import ../job_draft { JobDraft }
 import ../garage
 import ../jobs { Job }
 import ../words
 import ./job_dialog { JobDialog }
 
 pub view JobList() {
-  var editing: Draft? = none
+  var editing: JobDraft? = none
 
   <section class="panel" tabindex="-1">
     <header>
       <h2>"The jobs"</h2>
-      <button class="primary small" on.click={@editing = Draft { others: garage.sheet.jobs.all }}>
+      <button
+        class="primary small"
+        on.click={@editing = JobDraft { others: garage.sheet.jobs.all }}
+      >
         <Icon name={icons.plus}/>"Add a job"
       </button>
     </header>
@@ -20,7 +23,7 @@ pub view JobList() {
     } else {
       <ul>
         for job in garage.sheet.jobs.all {
-          <li><JobButton job={job} on.click={@editing = Draft.of(job, garage.sheet.jobs)}/></li>
+          <li><JobButton job={job} on.click={@editing = JobDraft.of(job, garage.sheet.jobs)}/></li>
         }
       </ul>
     }

@@ -1,13 +1,13 @@
 // A job as it stands in its form, and what's wrong with it.
 import unicode
-import ./entry { price_advice, read_price, read_whole, write_price }
+import ./typed_numbers { price_advice, read_price, read_whole, write_price }
 import ./jobs { Job, Jobs, Refusal, max_jobs }
 import ./limits { Limit, Limits, Meter }
 import ./words
 
 // `original` is the job as it was when the form opened, or none for a new one, and `others` has
 // the rest as they were then. `limits` has what was typed for each meter, in the meters' order.
-pub data Draft {
+pub data JobDraft {
   original: Job? = none,
   others: List<Job> = [],
   name: Text = "",
@@ -16,8 +16,8 @@ pub data Draft {
   included_in: Size? = none,
 }
 
-pub fn Draft.of(job: Job, jobs: Jobs) -> Draft {
-  Draft {
+pub fn JobDraft.of(job: Job, jobs: Jobs) -> JobDraft {
+  JobDraft {
     original: job,
     others: jobs.all.filter(other => other.id != job.id),
     name: job.name,
@@ -27,17 +27,19 @@ pub fn Draft.of(job: Job, jobs: Jobs) -> Draft {
   }
 }
 
-pub fn Draft.limit(self, meter: Meter) -> Limit? { Limit.of(try read_whole(@limits[Int(meter)])) }
+pub fn JobDraft.limit(self, meter: Meter) -> Limit? {
+  Limit.of(try read_whole(@limits[Int(meter)]))
+}
 
 // The limits that can be read so far.
-pub fn Draft.readable_limits(self) -> Limits? {
+pub fn JobDraft.readable_limits(self) -> Limits? {
   (miles, hours, months) = (@limit(:miles), @limit(:hours), @limit(:months))
   if miles is none and hours is none and months is none { return none }
   Limits { miles, hours, months }
 }
 
 // Another tab, or an Undo, may have changed the job or given its id to a different one.
-pub fn Draft.is_outdated(self, jobs: Jobs) -> Bool {
+pub fn JobDraft.is_outdated(self, jobs: Jobs) -> Bool {
   @original is some(original) and not jobs.all.has(original)
 }
 
@@ -45,29 +47,29 @@ pub type Field = name | limit(Meter) | price | included_in
 pub data Mistake { field: Field, advice: Text }
 
 // Adds the job to the list, or replaces the one that it was made from.
-pub fn Draft.save_to(self, edit jobs: Jobs) {
+pub fn JobDraft.save_to(self, edit jobs: Jobs) {
   jobs.put(@to_job(jobs)) catch Refusal(refusal) { fail explain(refusal) }
 }
 
 // Removes the job that it was made from.
-pub fn Draft.remove_from(self, edit jobs: Jobs) {
+pub fn JobDraft.remove_from(self, edit jobs: Jobs) {
   @refuse_if_outdated(jobs)
   jobs.remove(@original?.id else panic("a new job has no Remove button"))
 }
 
-fn Draft.refuse_if_outdated(self, jobs: Jobs) {
+fn JobDraft.refuse_if_outdated(self, jobs: Jobs) {
   if @is_outdated(jobs) {
     fail Mistake { field: :name, advice: "This job has changed elsewhere. Cancel, and look again." }
   }
 }
 
 // Whether this id is still that of the job which the form offered under it.
-fn Draft.has_offered(self, id: Size, jobs: Jobs) -> Bool {
+fn JobDraft.has_offered(self, id: Size, jobs: Jobs) -> Bool {
   job = jobs.get(id) else return false
   @others.any(other => other.id == id and other.name == job.name)
 }
 
-fn Draft.to_job(self, jobs: Jobs) -> Job {
+fn JobDraft.to_job(self, jobs: Jobs) -> Job {
   @refuse_if_outdated(jobs)
   id = @original?.id else jobs.unused_id()
   name = unicode.trim(@name)
