@@ -1,10 +1,12 @@
 // The dates of a working bus, which are the ladder's own with its catch-ups added.
 import time { Date }
+import ./catch_up_schedule {
+  CatchUpSchedule, first_largest, next_visit_is_in_time, no_largest_is_sooner,
+}
 import ./diary { Booking, coming_visits, is_covered, is_service_on }
 import ./in_service { InService }
 import ./ladder { Placed }
 import ./plan { Plan }
-import ./route { Route, first_largest, next_visit_is_in_time, no_largest_is_sooner }
 
 // The visits of a working bus, whose record has been brought up to today.
 pub fn joined_visits(plan: Plan, in_service: InService) -> List<Booking> {
@@ -23,23 +25,25 @@ pub fn joined_visits(plan: Plan, in_service: InService) -> List<Booking> {
   claim every booking in result { does_its_service(booking, plan) }
   claim are_plain_from_largest(result, plan)
 
-  (way, today) = (in_service.way else panic("it has joined this ladder"), in_service.record.day)
-  dues = in_service.dues(plan.ladder)
-  route = way.route(plan.ladder, dues, today)
-  prove every i, due in dues { way.start.plus_days(route.stops[i].due) == some(due) } by {
+  timetable = in_service.timetable else panic("it has joined this ladder")
+  (today, dues) = (in_service.record.day, in_service.dues(plan.ladder))
+  schedule = timetable.catch_up_schedule(plan.ladder, dues, today)
+  prove every i, due in dues { timetable.start.plus_days(schedule.jobs[i].due) == some(due) } by {
     time.epoch_day_round_trip(due)
   }
 
-  visits_on(route, plan, way.start, way.opening(today))
+  visits_on(schedule, plan, timetable.start, timetable.opening(today))
 }
 
-// The ladder's own visits from `opening` on, with the route's catch-ups.
-fn visits_on(route: Route, plan: Plan, start: Date, opening: Date) -> List<Booking> {
-  proved require route.ladder == plan.ladder and time.days_between(start, opening) >= 0
-  proved require route.from
+// The ladder's own visits from `opening` on, with the schedule's catch-ups.
+fn visits_on(schedule: CatchUpSchedule, plan: Plan, start: Date, opening: Date) -> List<Booking> {
+  proved require schedule.ladder == plan.ladder and time.days_between(start, opening) >= 0
+  proved require schedule.from
     == time.days_between(start, opening).ceil_div(plan.ladder.base()) * plan.ladder.base()
-  claim every stop in route.stops {
-    if start.plus_days(stop.due) is not none { is_done_by(stop.due, stop.item, result, start) }
+  claim every scheduled in schedule.jobs {
+    if start.plus_days(scheduled.due) is not none {
+      is_done_by(scheduled.due, scheduled.item, result, start)
+    }
   }
 
   claim every i in 1..result.size {
@@ -52,22 +56,24 @@ fn visits_on(route: Route, plan: Plan, start: Date, opening: Date) -> List<Booki
   base = plan.ladder.base()
   plain = coming_visits(plan, start, opening)
   prove every i, booking in plain {
-    time.days_between(start, booking.date) == route.from + i * base
+    time.days_between(start, booking.date) == schedule.from + i * base
   }
 
-  bookings = with_catch_ups(plain, route, plan)
+  bookings = with_catch_ups(plain, schedule, plan)
 
   // The visit to look at is the job's next one.
-  prove every stop in route.stops {
-    if start.plus_days(stop.due) is not none { is_done_by(stop.due, stop.item, bookings, start) }
+  prove every scheduled in schedule.jobs {
+    if start.plus_days(scheduled.due) is not none {
+      is_done_by(scheduled.due, scheduled.item, bookings, start)
+    }
   } by {
-    spec day = stop.next_visit(route.from)
-    next_visit_is_in_time(route, stop)
+    spec day = scheduled.next_visit(schedule.from)
+    next_visit_is_in_time(schedule, scheduled)
     if start.plus_days(day) is some(date) {
       prove time.days_between(start, date) == day
       prove is_covered(date, plan, start, opening)
       if plain.find_where(booking => booking.date == date) is some(i) {
-        prove does(bookings[i], stop.item) and bookings[i].date == date
+        prove does(bookings[i], scheduled.item) and bookings[i].date == date
       }
     }
   }
@@ -75,18 +81,18 @@ fn visits_on(route: Route, plan: Plan, start: Date, opening: Date) -> List<Booki
   bookings
 }
 
-// `plain` has the ladder's visits from the route's next one on.
-fn with_catch_ups(plain: [Booking], route: Route, plan: Plan) -> List<Booking> {
+// `plain` has the ladder's visits from the schedule's next one on.
+fn with_catch_ups(plain: [Booking], schedule: CatchUpSchedule, plan: Plan) -> List<Booking> {
   spec base = plan.ladder.base()
-  proved require route.ladder == plan.ladder
+  proved require schedule.ladder == plan.ladder
   proved require every i, booking in plain {
-    is_service_on(booking.service, plan, route.from + i * base)
+    is_service_on(booking.service, plan, schedule.from + i * base)
   }
 
   claim result.size == plain.size and every i, booking in result { booking.date == plain[i].date }
   claim every i, booking in result {
-    every stop in route.stops {
-      does(booking, stop.item) == stop.is_done_on(route.from + i * base)
+    every scheduled in schedule.jobs {
+      does(booking, scheduled.item) == scheduled.is_done_on(schedule.from + i * base)
     }
   }
 
@@ -95,33 +101,35 @@ fn with_catch_ups(plain: [Booking], route: Route, plan: Plan) -> List<Booking> {
 
   bookings = List.filled_by(
     plain.size,
-    i => on_route(plain[i], route, plan, route.from + i * plan.ladder.base()),
+    i => on_schedule(plain[i], schedule, plan, schedule.from + i * plan.ladder.base()),
   )
 
   bookings
 }
 
-fn on_route(booking: Booking, route: Route, plan: Plan, day: Size) -> Booking {
-  proved require route.ladder == plan.ladder and day >= route.from
+fn on_schedule(booking: Booking, schedule: CatchUpSchedule, plan: Plan, day: Size) -> Booking {
+  proved require schedule.ladder == plan.ladder and day >= schedule.from
   proved require is_service_on(booking.service, plan, day)
   claim result.date == booking.date and does_its_service(result, plan)
-  claim every stop in route.stops { does(result, stop.item) == stop.is_done_on(day) }
+  claim every scheduled in schedule.jobs {
+    does(result, scheduled.item) == scheduled.is_done_on(day)
+  }
 
-  spec largest = first_largest(plan.ladder, route.from)
+  spec largest = first_largest(plan.ladder, schedule.from)
   claim if result.service.interval == plan.ladder.cycle() { day >= largest }
   claim if day >= largest { result.own_bill is none }
 
-  proof no_largest_is_sooner(plan.ladder, route.from, day)
+  proof no_largest_is_sooner(plan.ladder, schedule.from, day)
   prove every line in booking.service.bill.lines {
     plan.ladder.placed.has(line.item) and line.item.is_done_on(day)
   }
 
   prove every line in booking.service.bill.lines {
-    any stop in route.stops { stop.item == line.item and stop.is_done_on(day) }
+    any scheduled in schedule.jobs { scheduled.item == line.item and scheduled.is_done_on(day) }
   }
 
-  prove every stop in route.stops { day < largest or not stop.catch_ups.has(day) }
-  Booking { ..booking, own_bill: route.bill_with_catch_ups(day) }
+  prove every scheduled in schedule.jobs { day < largest or not scheduled.catch_ups.has(day) }
+  Booking { ..booking, own_bill: schedule.bill_with_catch_ups(day) }
 }
 
 spec fn does(booking: Booking, item: Placed) -> Bool {

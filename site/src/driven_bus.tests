@@ -52,15 +52,15 @@ fn Driven.drive(edit self, days: Int, visits: [List<Text>]) {
 type Stretch = Int where 0 <= it <= 60
 type Base = Int where 5 <= it <= 15
 
-// The longest takes Oil past its limit in a day, so there's no ladder.
-table Route | miles: Int {
-  light     | 50
-  usual     | 100
-  heavy     | 200
-  longest   | 1600
+// The heaviest takes Oil past its limit in a day, so there's no ladder.
+table DailyMiles | miles: Int {
+  light          | 50
+  usual          | 100
+  heavy          | 200
+  heaviest       | 1600
 }
 
-type Change = base(Base) | route(Route) | weekday | rename | undo
+type Change = base(Base) | miles(DailyMiles) | weekday | rename | undo
 data Step { days_before: Stretch, change: Change }
 
 const first_day = on("2027-03-01")
@@ -94,7 +94,7 @@ test "whatever is changed, and whenever, no listed visit finds a job past its li
     } else {
       history.change(sheet, bus.date, it => match step.change {
         :base(days) => it.base = days
-        :route(route) => it.bus.usage.miles_a_day = Amount.units(route.miles * 100)
+        :miles(daily) => it.bus.usage.miles_a_day = Amount.units(daily.miles * 100)
         :weekday => it.prefers_weeks = not it.prefers_weeks
         :rename => it.bus.name += "a"
         :undo => {}
@@ -111,7 +111,7 @@ test "whatever is changed, and whenever, no listed visit finds a job past its li
 fn make(change: Change, tab: BrowserTab) {
   match change {
     :base(days) => enter(tab, "Base interval", "{days}")
-    :route(route) => enter(tab, "Miles a day", "{route.miles}")
+    :miles(daily) => enter(tab, "Miles a day", "{daily.miles}")
     :weekday => tab.click("Keep visits on one weekday")
     :rename => enter(tab, "Bus name", "{tab.value("Bus name")}a")
     :undo => if tab.is_enabled("Undo") { tab.click("Undo") }
@@ -141,7 +141,12 @@ test "nor does one that the page lists" with test_tabs {
     expect listed_visits(tab).is_empty() == visits.is_empty()
 
     for _ in 0..2 {
-      changes = [Change.base(5 + dice.below(11)), :route(Route.all[dice.below(3)]), :weekday, :undo]
+      changes = [
+        Change.base(5 + dice.below(11)),
+        :miles(DailyMiles.all[dice.below(3)]),
+        :weekday,
+        :undo,
+      ]
       make(changes[dice.below(changes.size)], tab)
     }
 

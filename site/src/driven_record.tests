@@ -126,7 +126,7 @@ fn start(pasts: [Past?]) -> (Sheet, Driven) {
 
 type Change =
   | base(Pick)
-  | route(Pick)
+  | miles(Pick)
   | price
   | add_or_remove(Pick)
   | move_brakes
@@ -148,7 +148,7 @@ fn carry_out(change: Change, edit history: History, sheet: Sheet, today: Date) -
 fn make(change: Change, edit sheet: Sheet, today: Date) {
   match change {
     :base(pick) => sheet.base = 4 + pick
-    :route(pick) => sheet.bus.usage.miles_a_day = Amount.units([50, 95, 100, 110, 200][pick] * 100)
+    :miles(pick) => sheet.bus.usage.miles_a_day = Amount.units([50, 95, 100, 110, 200][pick] * 100)
     :price => sheet.bus.visit_cost += 30
     :add_or_remove(id) if sheet.jobs.get(id) is none => sheet.jobs.put(all_jobs[id])
     :add_or_remove(id) => if sheet.jobs.all.size > 1 { sheet.jobs.remove(id) }
@@ -182,7 +182,12 @@ test "whatever is changed, and whenever, a working bus keeps inside its limits a
     next = carry_out(step.change, edit history, sheet, bus.date) catch _ { continue }
     sheet = next else sheet
     if step.change is :undo | :redo {
-      chosen = if sheet.in_service?.way is some(way) and way.is_chosen { way.first } else { none }
+      chosen = if sheet.in_service?.timetable is some(timetable) and timetable.is_chosen {
+        timetable.first
+      } else {
+        none
+      }
+
       continue
     }
 

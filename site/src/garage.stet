@@ -6,10 +6,9 @@ import storage
 import time { Date }
 import widgets/toasts
 import ./calendar
-import ./job_draft { JobDraft }
-import ./typed_numbers { BusField }
 import ./examples { Example, is_ready_made }
 import ./history { History }
+import ./job_draft { JobDraft }
 import ./ladder { Interval }
 import ./logbook { Logbook }
 import ./passing_days { up_to_date }
@@ -18,6 +17,7 @@ import ./record_draft { RecordDraft }
 import ./record_form
 import ./sheet { Sheet }
 import ./starting { join_on, start_from_date, start_from_logbook, start_from_record }
+import ./typed_numbers { BusField }
 import ./words
 import ./wrong_clock { has_change_to_start }
 

@@ -6,11 +6,13 @@ import ./jobs { Jobs }
 import ./ladder { Ladder }
 import ./limits { Usage }
 import ./record { Record }
-import ./way { Way, can_be_first }
+import ./timetable { Timetable, can_be_first }
 
-// There's no `way` until there has been a ladder to join.
-pub data InService { record: Record, way: Way? = none }
-pub InService is Json
+// There's no `timetable` until there has been a ladder to join.
+pub data InService { record: Record, timetable: Timetable? = none }
+
+// Buses have been saved with the field under this name.
+pub InService is Json { timetable as "way" }
 
 pub fn InService.dues(self, ladder: Ladder) -> List<Date> {
   @record.due_dates(ladder.workload.jobs, ladder.workload.bus.usage)
@@ -34,34 +36,34 @@ pub fn InService.run_until(edit self, today: Date, jobs: Jobs, usage: Usage, lad
 }
 
 fn InService.make_visits(edit self, ladder: Ladder, today: Date) {
-  var way = @way else return
+  var timetable = @timetable else return
   dues = @dues(ladder)
-  if today <= way.first or not way.holds(ladder, dues, @record.day) { return }
+  if today <= timetable.first or not timetable.holds(ladder, dues, @record.day) { return }
 
-  route = way.route(ladder, dues, @record.day)
-  for stop in route.stops {
-    day = stop.last_visit(route.from, way.day_of(today)) else continue
-    @record.note_visit(stop.item.job, days_after(way.start, day))
+  schedule = timetable.catch_up_schedule(ladder, dues, @record.day)
+  for scheduled in schedule.jobs {
+    day = scheduled.last_visit(schedule.from, timetable.day_of(today)) else continue
+    @record.note_visit(scheduled.item.job, days_after(timetable.start, day))
   }
 
   @record.advance_day(today, ladder.workload.jobs)
-  way.book(ladder, @dues(ladder), today)
-  @way = way
+  timetable.book(ladder, @dues(ladder), today)
+  @timetable = timetable
 }
 
 // Joins the ladder again, unless the dates that were listed still stand.
 fn InService.settle(edit self, ladder: Ladder) {
   claim identical(@record, old @record)
-  claim @way is some(way) and way.holds(ladder, @dues(ladder), @record.day)
-  claim if old @way is some(was) and was.holds(ladder, @dues(ladder), @record.day) {
-    @way is some(way) and way.start == was.start and way.first == was.first
+  claim @timetable is some(timetable) and timetable.holds(ladder, @dues(ladder), @record.day)
+  claim if old @timetable is some(was) and was.holds(ladder, @dues(ladder), @record.day) {
+    @timetable is some(timetable) and timetable.start == was.start and timetable.first == was.first
   }
 
   (dues, today) = (@dues(ladder), @record.day)
-  if edit @way is some(way) and way.holds(ladder, dues, today) {
-    way.book(ladder, dues, today)
+  if edit @timetable is some(timetable) and timetable.holds(ladder, dues, today) {
+    timetable.book(ladder, dues, today)
   } else {
-    @join(ladder, chosen: if @way is some(was) and was.is_chosen { was.first } else { none })
+    @join(ladder, chosen: if @timetable is some(was) and was.is_chosen { was.first } else { none })
   }
 }
 
@@ -74,7 +76,7 @@ pub fn InService.resume_on(edit self, day: Date, jobs: Jobs, usages: [Usage], la
   if later is some(kept_to) {
     // The dates that it had are out of date once the bus has had a visit.
     has_had_visit = kept_to.record.entries.any(entry => entry.has_visit_since(@record.day))
-    if has_had_visit { @way = kept_to.way }
+    if has_had_visit { @timetable = kept_to.timetable }
     @record.take_later(kept_to.record, jobs)
   }
 
@@ -92,5 +94,5 @@ pub fn InService.choose_first_visit(edit self, ladder: Ladder, chosen: Date?) ->
 }
 
 fn InService.join(edit self, ladder: Ladder, chosen: Date?) {
-  @way = Way(ladder, @dues(ladder), @record.day, chosen)
+  @timetable = Timetable(ladder, @dues(ladder), @record.day, chosen)
 }

@@ -89,7 +89,7 @@ test "a limit is kept once it has stood overnight, and not before" {
 
 test "whatever a file says of its record and its dates, no job is left past its due day" (
   saved: InService,
-  way: Way?,
+  timetable: Timetable?,
   listed: InService?,
 ) {
   // A record from after today gets no dates, until its day.
@@ -97,7 +97,7 @@ test "whatever a file says of its record and its dates, no job is left past its 
   expect day_awaited(up_to_date(sheet, today), today) == day_awaited(sheet, today)
   sheet.in_service = each(
     InService { ..saved, record: Record { ..saved.record, day: min(saved.record.day, today) } },
-    InService { ..bus_9().in_service else panic("it has a record"), way },
+    InService { ..bus_9().in_service else panic("it has a record"), timetable },
   )
 
   sheet.as_listed = Listed.of(Sheet { ..sheet, in_service: listed })

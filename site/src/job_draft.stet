@@ -1,8 +1,8 @@
 // A job as it stands in its form, and what's wrong with it.
 import unicode
-import ./typed_numbers { price_advice, read_price, read_whole, write_price }
 import ./jobs { Job, Jobs, Refusal, max_jobs }
 import ./limits { Limit, Limits, Meter }
+import ./typed_numbers { price_advice, read_price, read_whole, write_price }
 import ./words
 
 // `original` is the job as it was when the form opened, or none for a new one, and `others` has

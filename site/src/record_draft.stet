@@ -1,10 +1,10 @@
 // The service record as it stands in its form, and what's wrong with it.
 import time { Date }
 import ./due { Reading, Readings }
-import ./typed_numbers { read_whole }
 import ./jobs { Job, Jobs }
 import ./limits { Usage }
 import ./record { Record }
+import ./typed_numbers { read_whole }
 import ./words
 
 pub table Part | label: Str {

@@ -74,5 +74,5 @@ fn with_later_record(
 // A sheet's record and dates on `day`. One that has a start makes its record from its logbook.
 fn known_past(sheet: Sheet, day: Date) -> InService? {
   newest = up_to_date(sheet, day)
-  InService { record: try known_record(newest, day), way: newest.in_service?.way }
+  InService { record: try known_record(newest, day), timetable: newest.in_service?.timetable }
 }

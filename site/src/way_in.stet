@@ -1,4 +1,5 @@
-// Finds the cheapest way to join the ladder. Days are counted from today.
+// Finds the cheapest way to join the ladder. Days are counted from today, and timetable.stet puts
+// the answer on the calendar.
 //
 // A way in is priced without going through its visits. It pays for their services, and each job
 // adds at most one catch-up of its own, at the last visit before it's due.
@@ -62,12 +63,12 @@ pub fn cheapest_way_in(ladder: Ladder, dues: [Size], shortest: Size, longest: Si
     var on_services = Money.units(0)
     for before, rung in rungs {
       on_services += cards[rung].bill.total
-      way = WayIn { wait, visits_before_largest: before }
-      bills = on_services + jobs.sum(job => job.extra(way, base, rungs))
+      way_in = WayIn { wait, visits_before_largest: before }
+      bills = on_services + jobs.sum(job => job.extra(way_in, base, rungs))
 
       // It's multiplied by the cycle, so that the daily cost is exact and a tie is a tie.
       cost = bills.units * cycle - a_cycle.units * (wait + before * base)
-      if cost <= lowest { (best, lowest) = (way, cost) }
+      if cost <= lowest { (best, lowest) = (way_in, cost) }
     }
   }
 
@@ -75,9 +76,9 @@ pub fn cheapest_way_in(ladder: Ladder, dues: [Size], shortest: Size, longest: Si
 }
 
 // There's none if the ladder comes to the job in time, or a larger one is caught up as soon.
-fn Candidate.extra(self, way: WayIn, base: Int, rungs: [Size]) -> Money {
-  last_chance = (@due - way.wait) / base
-  if last_chance >= way.visits_before_largest % @every_so_many { return 0 }
-  if @larger_due is some(due) and (due - way.wait) / base <= last_chance { return 0 }
-  @extras[rungs[way.visits_before_largest - last_chance]]
+fn Candidate.extra(self, way_in: WayIn, base: Int, rungs: [Size]) -> Money {
+  last_chance = (@due - way_in.wait) / base
+  if last_chance >= way_in.visits_before_largest % @every_so_many { return 0 }
+  if @larger_due is some(due) and (due - way_in.wait) / base <= last_chance { return 0 }
+  @extras[rungs[way_in.visits_before_largest - last_chance]]
 }

@@ -4,10 +4,10 @@ import ./search { Search }
 import ./slow_joining { slow_cheapest }
 
 fn expect_cheapest(ladder: Ladder, dues: [Size], shortest: Size, longest: Size) {
-  way = cheapest_way_in(ladder, dues, shortest, longest)
+  way_in = cheapest_way_in(ladder, dues, shortest, longest)
   firsts = List.filled_by(longest - shortest + 1, i => shortest + i)
   expect slow_cheapest(ladder, dues.map(due => Int(due)), firsts)
-    == (way.wait, way.wait + way.visits_before_largest * ladder.base())
+    == (way_in.wait, way_in.wait + way_in.visits_before_largest * ladder.base())
 }
 
 test "the way in is the cheapest of all, and of those from a chosen day" (

@@ -1,8 +1,8 @@
 // Weighs visits against life thrown away, and lets the mechanic overrule the cheapest base.
-import ../typed_numbers { read_whole }
 import ../garage
 import ../ladder { Interval }
 import ../plan { Plan }
+import ../typed_numbers { read_whole }
 import ../words
 import ./base_chart { BaseChart }
 import ./setting { Setting }

@@ -1,6 +1,6 @@
-import ../typed_numbers { BusField }
 import ../garage
 import ../pointer
+import ../typed_numbers { BusField }
 import ./setting { Setting }
 
 pub view BusForm() {

@@ -1,9 +1,9 @@
 import test_tabs { css, open_tab }
-import ../typed_numbers { BusField }
 import ../jobs { Job }
 import ../limits { Limits }
 import ../page_steps { enter, figures, open_with, store_sheet }
 import ../small_bus { sheet_of, small_sheet }
+import ../typed_numbers { BusField }
 
 with test_tabs
 

@@ -4,7 +4,7 @@ import time { Date }
 import ../garage
 import ../in_service { InService }
 import ../ladder { Ladder }
-import ../way { can_be_first, last_first_day }
+import ../timetable { can_be_first, last_first_day }
 
 // `first` is the first date that's listed. The field waits for its button, as the start's does.
 pub view FirstVisit(first: Date, in_service: InService, ladder: Ladder) {
@@ -13,7 +13,8 @@ pub view FirstVisit(first: Date, in_service: InService, ladder: Ladder) {
 
   live today = in_service.record.day
   live dues = in_service.dues(ladder)
-  live is_chosen = in_service.way is some(way) and way.is_chosen and way.first == first
+  live is_chosen =
+    in_service.timetable is some(timetable) and timetable.is_chosen and timetable.first == first
   live is_refused =
     @was_refused and @date is some(date) and not can_be_first(date, ladder, @dues, @today)
 

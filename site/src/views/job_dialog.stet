@@ -1,7 +1,7 @@
 // The form for adding or changing a job.
 import widgets/dialog
-import ../job_draft { JobDraft, Field, Mistake }
 import ../garage
+import ../job_draft { Field, JobDraft, Mistake }
 import ../limits { Meter }
 import ../words
 

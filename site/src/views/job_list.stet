@@ -1,6 +1,6 @@
 import icons { Icon }
-import ../job_draft { JobDraft }
 import ../garage
+import ../job_draft { JobDraft }
 import ../jobs { Job }
 import ../words
 import ./job_dialog { JobDialog }

@@ -3,8 +3,8 @@ import ./samples { Drawn, drawn_jobs, job, ladder_of, packaged_jobs, workload_of
 import ./search { Search }
 import ./slow_joining { SlowVisit, slow_visits }
 
-fn visit_on(route: Route, day: Size) -> SlowVisit {
-  bill = route.bill_with_catch_ups(day) else bill_for(route.ladder, day)
+fn visit_on(schedule: CatchUpSchedule, day: Size) -> SlowVisit {
+  bill = schedule.bill_with_catch_ups(day) else bill_for(schedule.ladder, day)
   SlowVisit { day, jobs: bill.lines.map(line => line.item.job.id), total: bill.total }
 }
 
@@ -15,20 +15,20 @@ fn nested() -> Ladder {
 }
 
 test "a catch-up brings the jobs inside it, at any depth, and they're free" {
-  route = Route(nested(), 10, [10, 20, 25, 29])
-  expect route.bill_with_catch_ups(10) is none
-  expect visit_on(route, 20) == SlowVisit { day: 20, jobs: [0, 1, 2, 3], total: 505 }
-  expect route.bill_with_catch_ups(each(30, 40, 80)) is none
+  schedule = CatchUpSchedule(nested(), 10, [10, 20, 25, 29])
+  expect schedule.bill_with_catch_ups(10) is none
+  expect visit_on(schedule, 20) == SlowVisit { day: 20, jobs: [0, 1, 2, 3], total: 505 }
+  expect schedule.bill_with_catch_ups(each(30, 40, 80)) is none
 }
 
 test "a job that's due on the next visit's day waits for it" {
-  route = Route(nested(), 10, [10, 20, 30, 80])
-  expect route.stops.map(stop => stop.catch_ups) == [[], [30], [30], []]
+  schedule = CatchUpSchedule(nested(), 10, [10, 20, 30, 80])
+  expect schedule.jobs.map(scheduled => scheduled.catch_ups) == [[], [30], [30], []]
 }
 
 test "a job isn't caught up again after a larger one's catch-up has done it" {
-  route = Route(nested(), 10, [10, 20, 30, 19])
-  expect route.stops.map(stop => stop.catch_ups) == [[], [10], [10], [10]]
+  schedule = CatchUpSchedule(nested(), 10, [10, 20, 30, 19])
+  expect schedule.jobs.map(scheduled => scheduled.catch_ups) == [[], [10], [10], [10]]
 }
 
 test "the visits are those of a bus that's taken one visit at a time" (
@@ -43,15 +43,15 @@ test "the visits are those of a bus that's taken one visit at a time" (
   (base, count) = (ladder.base(), 2 * ladder.cycle() / ladder.base())
   from = Size(place * base)
   dues = List.filled_by(5, i => Size(from + shares[i] % (ladder.placed[i].limit + 1)))
-  route = Route(ladder, from, dues)
+  schedule = CatchUpSchedule(ladder, from, dues)
   slow = slow_visits(ladder, dues.map(due => Int(due)), from, place, count)
 
   for visit in slow {
-    expect visit_on(route, visit.day) == visit
-    for stop in route.stops {
-      days = slow.filter(it => it.jobs.has(stop.item.job.id)).map(it => it.day)
-      expect stop.next_visit(from) == days[0]
-      expect stop.last_visit(from, visit.day) == days.last_where(day => day < visit.day)
+    expect visit_on(schedule, visit.day) == visit
+    for scheduled in schedule.jobs {
+      days = slow.filter(it => it.jobs.has(scheduled.item.job.id)).map(it => it.day)
+      expect scheduled.next_visit(from) == days[0]
+      expect scheduled.last_visit(from, visit.day) == days.last_where(day => day < visit.day)
     }
   }
 }

@@ -1,34 +1,37 @@
-// The visits of a bus that joins the ladder with its jobs at different ages. Days are the ladder's
-// own, so the largest service is on day 0 and at each turn after that.
+// Which visits catch a job up, for a bus that joins the ladder with its jobs at different ages.
+// Days are the ladder's own, so the largest service is on day 0 and at each turn after that.
 import ./bill { Bill, bill_of }
 import ./jobs { max_price }
 import ./ladder { Ladder, Placed }
 
 // `catch_ups` has the days on which the job, or one that includes it, is caught up.
-pub data Stop { item: Placed, due: Size, catch_ups: List<Size> }
+pub data ScheduledJob { item: Placed, due: Size, catch_ups: List<Size> }
 
-pub fn Stop.is_done_on(self, day: Size) -> Bool { @item.is_done_on(day) or @catch_ups.has(day) }
+pub fn ScheduledJob.is_done_on(self, day: Size) -> Bool {
+  @item.is_done_on(day) or @catch_ups.has(day)
+}
 
 // `from` is the day of the next visit.
-pub type Route {
+pub type CatchUpSchedule {
   pub readonly ladder: Ladder,
   pub readonly from: Size,
-  pub readonly stops: List<Stop>,
+  pub readonly jobs: List<ScheduledJob>,
 }
   claim @from % @ladder.base() == 0
-  claim @stops.size == @ladder.placed.size
-  claim every i, stop in @stops { stop.item == @ladder.placed[i] }
+  claim @jobs.size == @ladder.placed.size
+  claim every i, scheduled in @jobs { scheduled.item == @ladder.placed[i] }
   // No job is left past its due day.
-  claim every stop in @stops {
-    stop.item.first_visit_from(@from) <= stop.due or any day in stop.catch_ups { day <= stop.due }
+  claim every scheduled in @jobs {
+    scheduled.item.first_visit_from(@from) <= scheduled.due
+      or any day in scheduled.catch_ups { day <= scheduled.due }
   }
   // A catch-up is part of a visit, and there's none from the first largest service on.
-  claim every stop in @stops {
-    every day in stop.catch_ups { is_on_the_way_in(day, @ladder, @from) }
+  claim every scheduled in @jobs {
+    every day in scheduled.catch_ups { is_on_the_way_in(day, @ladder, @from) }
   }
   // A job is never caught up without those that it includes.
-  claim every large in @stops {
-    every small in @stops {
+  claim every large in @jobs {
+    every small in @jobs {
       if large.item.job.includes(small.item.job) {
         every day in large.catch_ups { small.catch_ups.has(day) }
       }
@@ -49,28 +52,28 @@ pub spec fn is_on_the_way_in(day: Int, ladder: Ladder, from: Int) -> Bool {
 }
 
 // `dues` has a day for each job on the ladder.
-pub fn Route.new(ladder: Ladder, from: Size, dues: [Size]) -> Route {
+pub fn CatchUpSchedule.new(ladder: Ladder, from: Size, dues: [Size]) -> CatchUpSchedule {
   require from % ladder.base() == 0 and dues.size == ladder.placed.size
   require dues.all(due => due >= from)
   claim result.ladder == ladder and result.from == from
-  claim every i, stop in result.stops { stop.due == dues[i] }
+  claim every i, scheduled in result.jobs { scheduled.due == dues[i] }
 
-  stops = List.filled_by(dues.size, i => Stop {
+  jobs = List.filled_by(dues.size, i => ScheduledJob {
     item: ladder.placed[i],
     due: dues[i],
     catch_ups: catch_ups(ladder, from, dues, i),
   })
 
   // A job starts from the catch-ups of the one job that includes it.
-  prove every large in 0..stops.size {
-    every small in 0..stops.size {
+  prove every large in 0..jobs.size {
+    every small in 0..jobs.size {
       if ladder.placed[large].job.includes(ladder.placed[small].job) {
         ladder.placed.find_where(item => item.job.includes(ladder.placed[small].job)) == some(large)
       }
     }
   }
 
-  Route { ladder, from, stops }
+  CatchUpSchedule { ladder, from, jobs: jobs }
 }
 
 // A job needs a catch-up of its own only once, since it can then wait for its place on the ladder.
@@ -107,7 +110,7 @@ proof fn largest_has_every_job(ladder: Ladder, item: Placed, from: Size) {
 }
 
 // The first day, from `from` on, on which the job is done.
-pub fn Stop.next_visit(self, from: Size) -> Int {
+pub fn ScheduledJob.next_visit(self, from: Size) -> Int {
   claim from <= result <= @item.first_visit_from(from)
   claim every day in @catch_ups { day < from or result <= day }
   claim result % @item.interval == 0 or any day in @catch_ups { day == result }
@@ -116,31 +119,33 @@ pub fn Stop.next_visit(self, from: Size) -> Int {
   min(on_ladder, @catch_ups.filter(day => day >= from).min() else on_ladder)
 }
 
-pub proof fn next_visit_is_in_time(route: Route, stop: Stop) {
-  require route.stops.has(stop)
+pub proof fn next_visit_is_in_time(schedule: CatchUpSchedule, scheduled: ScheduledJob) {
+  require schedule.jobs.has(scheduled)
 
-  spec day = stop.next_visit(route.from)
-  claim route.from <= day <= stop.due and day % route.ladder.base() == 0 and stop.is_done_on(day)
-  claim day <= route.from + route.ladder.cycle() - route.ladder.base()
+  spec day = scheduled.next_visit(schedule.from)
+  claim schedule.from <= day <= scheduled.due
+    and day % schedule.ladder.base() == 0
+    and scheduled.is_done_on(day)
+  claim day <= schedule.from + schedule.ladder.cycle() - schedule.ladder.base()
 
-  prove day < route.from + route.ladder.cycle()
+  prove day < schedule.from + schedule.ladder.cycle()
 }
 
 // The last day, from `from` up to but not counting `until`, on which the job is done.
-pub fn Stop.last_visit(self, from: Size, until: Size) -> Int? {
+pub fn ScheduledJob.last_visit(self, from: Size, until: Size) -> Int? {
   var days = @catch_ups.map(day => Int(day))
   days.push(@item.first_visit_from(until) - @item.interval)
   days.filter(day => from <= day < until).max()
 }
 
 // The whole bill for the visit on `day`, or none if that's just its service's.
-pub fn Route.bill_with_catch_ups(self, day: Size) -> Bill? {
-  claim (result is none) == every stop in @stops { not stop.catch_ups.has(day) }
+pub fn CatchUpSchedule.bill_with_catch_ups(self, day: Size) -> Bill? {
+  claim (result is none) == every scheduled in @jobs { not scheduled.catch_ups.has(day) }
 
   // It has the whole service and each job that's caught up, and no job twice.
   claim if result is some(bill) {
-    every stop in @stops {
-      stop.is_done_on(day) == any line in bill.lines { line.item == stop.item }
+    every scheduled in @jobs {
+      scheduled.is_done_on(day) == any line in bill.lines { line.item == scheduled.item }
     }
   }
 
@@ -152,22 +157,25 @@ pub fn Route.bill_with_catch_ups(self, day: Size) -> Bill? {
     }
   }
 
-  if not @stops.any(stop => stop.catch_ups.has(day)) { return none }
-  bill_of(@ladder, @stops.filter(stop => stop.is_done_on(day)).map(stop => stop.item))
+  if not @jobs.any(scheduled => scheduled.catch_ups.has(day)) { return none }
+  bill_of(
+    @ladder,
+    @jobs.filter(scheduled => scheduled.is_done_on(day)).map(scheduled => scheduled.item),
+  )
 }
 
 // Even in a catch-up, a large job is never charged for along with a smaller one, however many jobs
 // lie between them. Each job in `nested` is included in the one before it.
-pub proof fn never_charges_for_both(route: Route, day: Size, nested: [Stop]) {
-  require nested.size >= 2 and every stop in nested { route.stops.has(stop) }
+pub proof fn never_charges_for_both(schedule: CatchUpSchedule, day: Size, nested: [ScheduledJob]) {
+  require nested.size >= 2 and every scheduled in nested { schedule.jobs.has(scheduled) }
   require every i in 1..nested.size { nested[i - 1].item.job.includes(nested[i].item.job) }
   require nested[0].is_done_on(day)
 
   spec small = nested[nested.size - 1]
   claim small.is_done_on(day)
-  claim if route.bill_with_catch_ups(day) is some(bill) {
+  claim if schedule.bill_with_catch_ups(day) is some(bill) {
     every line in bill.lines { line.item != small.item or line.charge() == 0 }
   }
 
-  if nested.size > 2 { never_charges_for_both(route, day, nested[1..]) }
+  if nested.size > 2 { never_charges_for_both(schedule, day, nested[1..]) }
 }
