@@ -77,6 +77,9 @@ test "whatever is changed, and whenever, no listed visit finds a job past its li
   started_ago: Stretch,
   steps: [Step; 6],
 ) {
+  // The history's spells would hide a limit that the logbook has lost. It notes none if the days
+  // have passed before it's given the sheet.
+  has_spells = each(true, false)
   var bus = Driven { date: first_day.plus_days(-started_ago) else panic("that's a date") }
   var sheet = sheet_of(three_jobs), history = History()
   start_from_date(edit sheet, bus.date, first_day)
@@ -87,7 +90,9 @@ test "whatever is changed, and whenever, no listed visit finds a job past its li
     bus.drive(step.days_before, visits)
 
     // Time alone never takes the dates away.
-    expect rows_for(up_to_date(sheet, bus.date), bus.date).is_empty() == visits.is_empty()
+    newest = up_to_date(sheet, bus.date)
+    expect rows_for(newest, bus.date).is_empty() == visits.is_empty()
+    if not has_spells { sheet = newest }
 
     next = if step.change == :undo {
       history.undo(sheet, bus.date)
