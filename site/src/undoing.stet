@@ -11,7 +11,7 @@ import ./wrong_clock { day_awaited }
 pub data Spell { usage: Usage, until: Date }
 
 // The bus has kept to the `replaced` sheet, whose visits only count if it `shares_past` with this
-// one. That has no limits for a job that was gone, so those come from the bus's `spells`.
+// one. The limits of a job that was missing from it come from the bus's `spells`.
 pub fn brought_back(
   take sheet: Sheet,
   replaced: Sheet,
@@ -26,7 +26,8 @@ pub fn brought_back(
   }
 }
 
-// It gets the limits that the bus has had since, but none of the visits.
+// It gets the limits that the bus has had since, but none of the visits. It takes the `replaced`
+// sheet's limits even if that was another bus, which README.md warns of.
 fn with_later_logbook(take sheet: Sheet, replaced: Sheet, today: Date, spells: [Spell]) -> Sheet {
   day = sheet.days_since_start(today)
   if day > sheet.logbook.day {
